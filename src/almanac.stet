@@ -1,0 +1,106 @@
+// The guide's sun and moon tables. They give geocentric J2000 positions, so one table serves any
+// place. A time between two rows is interpolated, and a time outside them is never guessed.
+import csv
+import ./angles { Declination, RightAscension }
+import ./sheets
+import ./sphere { Equatorial, Horizontal, Location, interpolate }
+
+// Across a longer gap than this, a straight path is too far from the real one.
+pub table Body | longest_gap_days: Int {
+  sun          | 10
+  moon         | 2
+}
+
+pub type BadTable = repeated_time(Moment) | not_covered(Body, Moment)
+
+BadTable is Shown {
+  fn text(self) -> Text {
+    match self {
+      :repeated_time(time) => "there are two rows for {time}"
+      :not_covered(body, time) => "the {body.name} table doesn't cover {time}; "
+        + "it needs a row on each side, at most {body.longest_gap_days} days apart"
+    }
+  }
+}
+
+pub type Percent = F64 where 0.0 <= it <= 100.0, "must be 0 to 100"
+
+pub data SunRow { time: Moment, ra: RightAscension, dec: Declination }
+pub data MoonRow { time: Moment, ra: RightAscension, dec: Declination, percent_lit: Percent }
+SunRow is csv.Csv
+MoonRow is csv.Csv
+
+// The rows are sorted by time, and no time is repeated.
+pub type SunTable { rows: List<Row> }
+pub type MoonTable { rows: List<Row> }
+data Row { time: Moment, position: Equatorial, percent_lit: Percent }
+
+pub data Moon { direction: Horizontal, percent_lit: Percent }
+
+// Takes the rows in any order.
+pub fn SunTable.new(rows: [SunRow]) -> SunTable {
+  SunTable { rows: in_order(rows.map(row => Row(row.time, row.ra, row.dec, 100.0))) }
+}
+
+pub fn MoonTable.new(rows: [MoonRow]) -> MoonTable {
+  MoonTable { rows: in_order(rows.map(row => Row(row.time, row.ra, row.dec, row.percent_lit))) }
+}
+
+// Reads CSV with the columns time, ra and dec.
+pub fn parse_sun(text: Str) -> SunTable { SunTable.new(sheets.read_rows<SunRow>(text)) }
+
+// Reads CSV with the columns time, ra, dec and percent_lit.
+pub fn parse_moon(text: Str) -> MoonTable { MoonTable.new(sheets.read_rows<MoonRow>(text)) }
+
+pub fn SunTable.altitude(self, location: Location, at: Moment) -> F64 {
+  row_at(@rows, :sun, at).direction(location).altitude
+}
+
+// How much lower the moon looks on the horizon than from the Earth's center. It varies by 0.07.
+const mean_moon_parallax = 0.95
+
+pub fn MoonTable.seen_from(self, location: Location, at: Moment) -> Moon {
+  row = row_at(@rows, :moon, at)
+  geocentric = row.direction(location)
+  altitude = geocentric.altitude - mean_moon_parallax * sphere.cos(geocentric.altitude)
+  Moon { direction: Horizontal { ..geocentric, altitude }, percent_lit: row.percent_lit }
+}
+
+// The moon's radius and refraction keep its top edge in view until its center is this low.
+const moonset_altitude = -0.83
+
+pub fn is_moon_up(direction: Horizontal) -> Bool { direction.altitude > moonset_altitude }
+
+fn Row.new(time: Moment, ra: RightAscension, dec: Declination, percent_lit: Percent) -> Row {
+  Row { time, position: Equatorial { ra: ra.degrees, dec: dec.degrees }, percent_lit }
+}
+
+fn Row.direction(self, location: Location) -> Horizontal {
+  @position.precessed_to(@time).seen_from(location, @time)
+}
+
+fn in_order(take rows: List<Row>) -> List<Row> {
+  rows.sort_by(row => row.time)
+  for i in 1..rows.size {
+    if rows[i].time == rows[i - 1].time { fail BadTable.repeated_time(rows[i].time) }
+  }
+
+  rows
+}
+
+fn row_at(rows: [Row], body: Body, time: Moment) -> Row {
+  next = rows.partition_point(row => row.time <= time)
+  before = rows.get(next - 1) else fail BadTable.not_covered(body, time)
+  if before.time == time { return before }
+
+  after = rows.get(next) else fail BadTable.not_covered(body, time)
+  gap = after.time - before.time
+  if gap > 24h * body.longest_gap_days { fail BadTable.not_covered(body, time) }
+
+  share = (time - before.time).float_seconds() / gap.float_seconds()
+  Row {
+    time,
+    position: before.position.toward(after.position, share),
+    percent_lit: interpolate(before.percent_lit, after.percent_lit, share),
+  }
+}

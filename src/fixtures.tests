@@ -1,6 +1,9 @@
 // Values that several test files share.
 import time
 import ./catalog { SkyObject }
+import ./light { Sky }
+import ./lodge { Lodge, Pace, Standard, Thresholds }
+import ./sphere { Location }
 import ./optics { Eyepiece, Framing, Telescope }
 
 pub fn moment(text: Str) -> Moment { time.parse(text) else panic("a test's time is valid") }
@@ -26,4 +29,21 @@ pub const framing = Framing {
   max_percent_of_field: 100.0,
   min_apparent_size_arcmin: 50.0,
   min_apparent_split_arcmin: 5.0,
+}
+
+// From the equator, an object at declination 0 rises straight up at a degree every four minutes,
+// so its windows can be worked out by hand. Ten guests need 20 minutes.
+pub const equator_lodge = Lodge {
+  location: Location { latitude: 0.0, longitude: 0.0 },
+  time_zone: "UTC",
+  sky: Sky { darkness: 21.7, extinction: 0.2 },
+  telescope,
+  pace: Pace { setup_minutes: 5, seconds_per_guest: 90 },
+  thresholds: Thresholds {
+    ridge_clearance: 1.0,
+    max_sun_altitude: -6.0,
+    min_moon_distance: 10.0,
+    worthwhile: Standard { min_altitude: 10.0, magnitude_margin: 3.0, min_contrast: -2.0, framing },
+    showpiece: Standard { min_altitude: 30.0, magnitude_margin: 6.0, min_contrast: -1.0, framing },
+  },
 }

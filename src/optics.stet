@@ -4,7 +4,7 @@ import ./catalog { Name, SkyObject }
 
 pub type Millimeters = F64 where 1.0 <= it <= 1e6, "must be 1 to 1,000,000 mm"
 pub type FieldDegrees = F64 where 1.0 <= it <= 180.0, "must be 1 to 180 degrees"
-pub type Magnification = F64 where it >= 1.0, "must be at least 1"
+pub type Magnification = F64 where it >= 1.0 and it.is_finite(), "must be at least 1"
 pub type Eyepieces = List<Eyepiece> where it.size > 0, "needs at least one eyepiece"
 
 pub data Eyepiece { name: Name, focal_length_mm: Millimeters, apparent_field: FieldDegrees }
@@ -17,7 +17,7 @@ pub data Telescope {
 }
 
 pub type FieldPercent = F64 where 0.0 < it <= 100.0, "must be above 0, and at most 100"
-pub type ApparentArcminutes = F64 where it >= 0.0, "can't be negative"
+pub type ApparentArcminutes = F64 where it >= 0.0 and it.is_finite(), "can't be negative"
 
 // How an object has to sit in the view. Apparent sizes are real sizes times the magnification.
 pub data Framing {

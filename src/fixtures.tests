@@ -2,8 +2,12 @@
 import time
 import ./catalog { SkyObject }
 import ./light { Sky }
-import ./lodge { Lodge, Pace, Standard, Thresholds }
+import ./lodge { Guests, Lodge, Pace, Standard, Thresholds }
 import ./sphere { Location }
+import ./almanac { MoonRow, MoonTable, Percent, SunRow, SunTable }
+import ./angles { Declination, RightAscension }
+import ./horizon
+import ./night { Night, Session }
 import ./optics { Eyepiece, Framing, Telescope }
 
 pub fn moment(text: Str) -> Moment { time.parse(text) else panic("a test's time is valid") }
@@ -46,4 +50,45 @@ pub const equator_lodge = Lodge {
     worthwhile: Standard { min_altitude: 10.0, magnitude_margin: 3.0, min_contrast: -2.0, framing },
     showpiece: Standard { min_altitude: 30.0, magnitude_margin: 6.0, min_contrast: -1.0, framing },
   },
+}
+
+// In the year 2000, precession doesn't move anything.
+pub const start = moment("2000-01-01T20:00:00Z")
+
+// Returns the right ascension that has risen this many degrees past the east point at `start`.
+// It's overhead at 90, and sets at 180.
+pub fn risen_by(degrees: F64) -> RightAscension {
+  sidereal_angle_at_start = 40.78917
+  RightAscension { degrees: (sidereal_angle_at_start + 90.0 - degrees).floor_mod(360.0) }
+}
+
+// An object at declination 0. `looks` is its magnitude, size and width.
+pub fn on_equator(kind: Str, risen: F64, looks: Str) -> SkyObject {
+  listed("X,{kind},{risen_by(risen)},0,{looks}")
+}
+
+// A session at the equator lodge. By default, the sun and the moon are both far below the horizon.
+pub data Scene {
+  lodge: Lodge = equator_lodge,
+  ridges: Text = "0,0",
+  minutes: Size = 120,
+  guests: Guests = 10,
+  sun_risen: F64 = 240.0,
+  moon_risen: F64 = 240.0,
+  percent_lit: Percent = 100.0,
+}
+
+pub fn Scene.night(self) -> Night {
+  (times, dec) = ([start, start + 24h], Declination { degrees: 0.0 })
+  sun = times.map(time => SunRow { time, ra: risen_by(@sun_risen), dec })
+  moon =
+    times.map(time => MoonRow { time, ra: risen_by(@moon_risen), dec, percent_lit: @percent_lit })
+  session = Session { start, end: start + 1m * @minutes, guests: @guests }
+  Night(
+    @lodge,
+    horizon.parse("azimuth,altitude\n{@ridges}"),
+    SunTable(sun),
+    MoonTable(moon),
+    session,
+  )
 }

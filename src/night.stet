@@ -1,0 +1,106 @@
+// One evening's session, sampled once a minute, and an object's track through it.
+import ./almanac { Moon, MoonTable, SunTable }
+import ./catalog { SkyObject }
+import ./horizon { Horizon }
+import ./light { Glow, Sky }
+import ./lodge { Guests, Lodge }
+import ./sphere { Equatorial, Horizontal, Location }
+
+pub data Session { start: Moment, end: Moment, guests: Guests } where start <= end
+
+pub fn Session.minutes(self) -> Size { (@end - @start).ms() / 60_000 }
+pub fn Session.time_of(self, minute: Int) -> Moment { @start + 1m * minute }
+
+pub data SunAndMoon { sun_altitude: F64, moon: Moon }
+
+pub type Night {
+  pub readonly lodge: Lodge,
+  pub readonly horizon: Horizon,
+  pub readonly session: Session,
+  pub readonly lights: List<SunAndMoon>,
+}
+  // Both the start and the end of the session are sampled.
+  claim @lights.size == @session.minutes() + 1
+
+// Fails with `almanac.BadTable` unless both tables cover the whole session.
+pub fn Night.new(
+  take lodge: Lodge,
+  take horizon: Horizon,
+  sun: SunTable,
+  moon: MoonTable,
+  session: Session,
+) -> Night {
+  var lights = List<SunAndMoon>()
+  for minute in 0..session.minutes() + 1 {
+    time = session.time_of(minute)
+    lights.push(SunAndMoon {
+      sun_altitude: sun.altitude(lodge.location, time),
+      moon: moon.seen_from(lodge.location, time),
+    })
+  }
+
+  Night { lodge, horizon, session, lights }
+}
+
+// Returns how long the whole group takes to see one object.
+pub fn Night.minutes_needed(self) -> Size { @lodge.pace.minutes_for(@session.guests) }
+
+// Where an object is at one minute, and what the sky is like around it.
+pub data Sample {
+  direction: Horizontal,
+  // The highest ridge that it passes from the minute before to the minute after.
+  ridge_altitude: F64,
+  sun_altitude: F64,
+  moon_distance: F64?,  // This is none while the moon is down.
+  night_glow: Glow,
+  twilight_glow: Glow,
+  moon_glow: Glow,
+}
+
+pub fn Sample.moonless_glow(self) -> F64 { @night_glow + @twilight_glow }
+pub fn Sample.total_glow(self) -> F64 { @moonless_glow() + @moon_glow }
+
+// Returns a sample for each minute of the session.
+pub fn Night.track(self, object: SkyObject) -> List<Sample> {
+  claim result.size == @session.minutes() + 1
+
+  path = path_of(object, @lodge.location, @session)
+  List.filled_by(@lights.size, minute => {
+    Sample(@lodge.sky, @lights[minute], path[minute], ridge_passed(@horizon, path, minute))
+  })
+}
+
+fn path_of(object: SkyObject, location: Location, session: Session) -> List<Horizontal> {
+  position =
+    Equatorial { ra: object.ra.degrees, dec: object.dec.degrees }.precessed_to(session.start)
+  List.filled_by(
+    session.minutes() + 1,
+    minute => position.seen_from(location, session.time_of(minute)),
+  )
+}
+
+// Looking along the path catches a spire so narrow that the object crosses it between two samples.
+fn ridge_passed(ridges: Horizon, path: [Horizontal], minute: Int) -> F64 {
+  here = path[minute].azimuth
+  before = path[max(minute - 1, 0)].azimuth
+  after = path[min(minute + 1, path.size - 1)].azimuth
+  max(ridges.highest_between(before, here), ridges.highest_between(here, after))
+}
+
+fn Sample.new(sky: Sky, lights: SunAndMoon, direction: Horizontal, ridge_altitude: F64) -> Sample {
+  moon = lights.moon
+  Sample {
+    direction,
+    ridge_altitude,
+    sun_altitude: lights.sun_altitude,
+    moon_distance: if almanac.is_moon_up(moon.direction) {
+      direction.angle_to(moon.direction)
+    } else {
+      none
+    },
+    night_glow: sky.night_glow(direction.altitude),
+    twilight_glow: sky.twilight_glow(direction.altitude, lights.sun_altitude),
+    moon_glow: light.share_of_full_moon(moon.percent_lit)
+      * sky.full_moon_glow(direction, moon.direction),
+  }
+}

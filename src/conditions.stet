@@ -30,6 +30,8 @@ pub fn Criteria.new(lodge: Lodge, standard: Standard, object: SkyObject) -> Crit
 }
 
 pub fn Criteria.meets(self, condition: Condition, sample: Sample) -> Bool {
+  claim if result and condition == :ridge { sample.direction.altitude > sample.ridge_altitude }
+
   (thresholds, altitude) = (@lodge.thresholds, sample.direction.altitude)
   match condition {
     :horizon => altitude > 0.0

@@ -1,0 +1,40 @@
+import ./fixtures { Scene, on_equator }
+
+fn assess_star(risen: F64, scene: Scene = Scene {}) -> Assessment {
+  assess(scene.night(), on_equator("star", risen, "1,,"))
+}
+
+fn Assessment.summary(self) -> Text {
+  "{@rating}" + @windows.map(window => " {window.first}-{window.last}").join("")
+}
+
+test "the rating is the best standard that's met for long enough" {
+  expect assess_star(60.0).summary() == "showpiece 0-120"
+  expect assess_star(5.0).summary() == "showpiece 100-120"
+  expect assess_star(4.8).summary() == "worthwhile 21-120"
+  expect assess_star(-15.0).summary() == "worthwhile 100-120"
+  expect assess_star(-15.2).summary() == "skip"
+}
+
+test "one more guest can cost a rating" {
+  expect assess_star(5.0, Scene { guests: 11 }).rating == :worthwhile
+  expect assess_star(-15.0, Scene { guests: 11 }).rating == :skip
+}
+
+test "an eastern ridge delays a window, and a western one ends it" {
+  valley = Scene { ridges: "90,40\n270,50" }
+  expect assess_star(31.0, valley).summary() == "showpiece 40-120"
+  expect assess_star(119.0, valley).summary() == "showpiece 0-39"
+}
+
+test "a butte splits a window in two" {
+  star = fixtures.listed("X,star,{fixtures.risen_by(75.0)},40,1,,")
+  butte = Scene { ridges: "357.999,0\n358,60\n2,60\n2.001,0" }
+  expect assess(butte.night(), star).summary() == "showpiece 0-52 68-120"
+  expect assess(Scene { ..butte, guests: 40 }.night(), star).summary() == "skip"
+}
+
+test "an eyepiece comes with each recommendation" {
+  expect assess_star(each(60.0, 0.0)).eyepiece?.name == "40 mm"
+  expect assess_star(-60.0).eyepiece is none
+}

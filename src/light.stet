@@ -6,6 +6,8 @@ import json { Json }
 import ./almanac { Percent }
 import ./sphere { Horizontal, cos, sin }
 
+part lemmas/light
+
 // Sky brightness in nanolamberts. Unlike magnitudes, these add up, and more is brighter.
 pub type Glow = F64 where 0.0 <= it <= 1e15
 
@@ -67,11 +69,15 @@ pub fn Sky.full_moon_glow(self, direction: Horizontal, moon: Horizontal) -> Glow
   (rayleigh + aerosol) * moonlight * scattered_share
 }
 
+pub fn at_phase(full_moon: Glow, percent_lit: Percent) -> F64 {
+  share_of_full_moon(percent_lit) * full_moon
+}
+
 // Returns the moon's light as a share of a full moon's. A half moon gives only 9%.
 //
 // This is a fit to the published phase curve. It only adds and multiplies positive numbers, so not
 // even rounding can make a fuller moon dimmer.
-pub fn share_of_full_moon(percent_lit: Percent) -> F64 {
+fn share_of_full_moon(percent_lit: Percent) -> F64 {
   lit = percent_lit / 100.0
   lit_8 = eighth_power(lit)
   gradual = 0.045 * lit + 0.27 * squared(lit)
@@ -82,55 +88,12 @@ pub fn share_of_full_moon(percent_lit: Percent) -> F64 {
 fn squared(x: F64) -> F64 { x * x }
 fn eighth_power(x: F64) -> F64 { squared(squared(squared(x))) }
 
-pub proof fn fuller_moon_is_brighter(less: Percent, more: Percent) {
+pub proof fn fuller_moon_glows_more(full_moon: Glow, less: Percent, more: Percent) {
   require less <= more
 
-  claim 0.0 <= share_of_full_moon(less) <= share_of_full_moon(more) <= 1.01
+  claim at_phase(full_moon, less) <= at_phase(full_moon, more)
 
-  (low, high) = (less / 100.0, more / 100.0)
-  (low_8, high_8) = (eighth_power(low), eighth_power(high))
-  powers_keep_order(low, high)
-  powers_keep_order(low_8, high_8)
-  sum_keeps_order(0.045 * low, 0.27 * squared(low), 0.045 * high, 0.27 * squared(high))
-  sum_keeps_order(
-    0.38 * low_8,
-    0.305 * eighth_power(low_8),
-    0.38 * high_8,
-    0.305 * eighth_power(high_8),
-  )
-  sum_keeps_order(
-    0.045 * low + 0.27 * squared(low),
-    0.38 * low_8 + 0.305 * eighth_power(low_8),
-    0.045 * high + 0.27 * squared(high),
-    0.38 * high_8 + 0.305 * eighth_power(high_8),
-  )
-}
-
-proof fn sum_keeps_order(a: F64, b: F64, more_a: F64, more_b: F64) {
-  require 0.0 <= a <= more_a <= 1.0, 0.0 <= b <= more_b <= 1.0
-
-  claim 0.0 <= a + b <= more_a + more_b
-
-  prove a + b <= more_a + b <= more_a + more_b
-}
-
-proof fn powers_keep_order(low: F64, high: F64) {
-  require 0.0 <= low <= high <= 1.0
-
-  claim 0.0 <= squared(low) <= squared(high) <= 1.0
-  claim 0.0 <= eighth_power(low) <= eighth_power(high) <= 1.0
-
-  square_keeps_order(low, high)
-  square_keeps_order(squared(low), squared(high))
-  square_keeps_order(squared(squared(low)), squared(squared(high)))
-}
-
-proof fn square_keeps_order(low: F64, high: F64) {
-  require 0.0 <= low <= high <= 1.0
-
-  claim 0.0 <= squared(low) <= squared(high) <= 1.0
-
-  prove low * low <= low * high <= high * high
+  fuller_moon_is_brighter(less, more)
 }
 
 // Returns the brightest sky in which the naked eye sees a star of this magnitude, or 0 if it's too

@@ -6,6 +6,8 @@ import ./light { Glow, Sky }
 import ./lodge { Guests, Lodge }
 import ./sphere { Equatorial, Horizontal, Location }
 
+part lemmas/night
+
 pub data Session { start: Moment, end: Moment, guests: Guests } where start <= end
 
 pub fn Session.minutes(self) -> Size { (@end - @start).ms() / 60_000 }
@@ -62,7 +64,19 @@ pub fn Sample.total_glow(self) -> F64 { @moonless_glow() + @moon_glow }
 
 // Returns a sample for each minute of the session.
 pub fn Night.track(self, object: SkyObject) -> List<Sample> {
+  spec directions = path_of(object, @lodge.location, @session)
   claim result.size == @session.minutes() + 1
+  claim every minute, sample in result {
+    identical(
+      sample,
+      Sample(
+        @lodge.sky,
+        @lights[minute],
+        directions[minute],
+        ridge_passed(@horizon, directions, minute),
+      ),
+    )
+  }
 
   path = path_of(object, @lodge.location, @session)
   List.filled_by(@lights.size, minute => {
@@ -100,7 +114,6 @@ fn Sample.new(sky: Sky, lights: SunAndMoon, direction: Horizontal, ridge_altitud
     },
     night_glow: sky.night_glow(direction.altitude),
     twilight_glow: sky.twilight_glow(direction.altitude, lights.sun_altitude),
-    moon_glow: light.share_of_full_moon(moon.percent_lit)
-      * sky.full_moon_glow(direction, moon.direction),
+    moon_glow: light.at_phase(sky.full_moon_glow(direction, moon.direction), moon.percent_lit),
   }
 }

@@ -38,3 +38,15 @@ test "an eyepiece comes with each recommendation" {
   expect assess_star(each(60.0, 0.0)).eyepiece?.name == "40 mm"
   expect assess_star(-60.0).eyepiece is none
 }
+
+test "as the moon fills, a galaxy drops from showpiece to skip" {
+  galaxy = on_equator("galaxy", 75.0, "7.5,10,")
+  (percent_lit, expected) =
+    each((10.0, Rating.showpiece), (75.0, Rating.worthwhile), (100.0, Rating.skip))
+  expect assess(Scene { moon_risen: 30.0, percent_lit }.night(), galaxy).rating == expected
+}
+
+test "a galaxy's window opens when the moon sets" {
+  galaxy = on_equator("galaxy", 75.0, "7.5,16,")
+  expect assess(Scene { moon_risen: 165.0 }.night(), galaxy).summary() == "showpiece 60-120"
+}

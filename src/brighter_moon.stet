@@ -3,7 +3,8 @@ import ./catalog { SkyObject }
 import ./conditions { Condition, Criteria }
 import ./light { Glow, Sky }
 import ./night { Night, Sample, SunAndMoon }
-import ./rating { assess, criteria_for, has_window, is_clear, meets_all }
+import ./rating { assess, criteria_for }
+import ./sieve { has_window, is_clear, meets_all }
 
 pub proof fn brighter_moon_never_improves_a_rating(dim: Night, bright: Night, object: SkyObject) {
   require bright.only_has_a_fuller_moon_than(dim)

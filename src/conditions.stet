@@ -2,7 +2,7 @@
 import ./catalog { SkyObject }
 import ./lodge { Lodge, Standard }
 import ./night { Sample }
-import ./optics { Fit }
+import ./optics { Eyepiece, Fit }
 
 // Conditions are tried in this order. The moon comes last, so that it's blamed only when nothing
 // else is in the way.
@@ -27,6 +27,10 @@ pub type Criteria {
 
 pub fn Criteria.new(lodge: Lodge, standard: Standard, object: SkyObject) -> Criteria {
   Criteria { lodge, standard, object, fit: lodge.telescope.fit(object, standard.framing) }
+}
+
+pub fn Criteria.eyepiece(self) -> Eyepiece? {
+  if @fit is :fits(eyepiece) { eyepiece } else { none }
 }
 
 pub fn Criteria.meets(self, condition: Condition, sample: Sample) -> Bool {

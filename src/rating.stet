@@ -5,17 +5,21 @@ import ./lodge { Standard }
 import ./night { Night, Sample }
 import ./optics { Eyepiece }
 import ./runs { Run }
+import ./sieve { Limit, has_window, is_clear, sift }
 
 // From worst to best.
 pub type Rating = skip | worthwhile | showpiece
 
 pub data Assessment {
   rating: Rating,
-  eyepiece: Eyepiece?,  // This is none for a skip.
+  eyepiece: Eyepiece? = none,  // This is none for a skip.
 
   // The times when the object earns its rating, in minutes from the session's start. A skip has
   // none.
-  windows: List<Run>,
+  windows: List<Run> = [],
+
+  // What keeps the object from the next rating up. This is none for a showpiece.
+  limit: Limit? = none,
 }
 
 // Returns what the object has to meet throughout each window of this rating. A skip has fallen
@@ -29,17 +33,9 @@ pub fn criteria_for(night: Night, object: SkyObject, rating: Rating) -> Criteria
   )
 }
 
-pub spec fn meets_all(criteria: Criteria, sample: Sample) -> Bool {
-  every condition: Condition { criteria.meets(condition, sample) }
-}
-
-pub spec fn is_clear(criteria: Criteria, track: [Sample], first: Int, last: Int) -> Bool {
-  0 <= first <= last < track.size
-    and every minute in first..=last { meets_all(criteria, track[minute]) }
-}
-
-pub spec fn has_window(criteria: Criteria, track: [Sample], minutes: Int) -> Bool {
-  any first in 0..track.size { is_clear(criteria, track, first, first + minutes) }
+// Returns the criteria that the limit of a skip, or of a worthwhile object, refers to.
+pub fn criteria_missed(night: Night, object: SkyObject, rating: Rating) -> Criteria {
+  criteria_for(night, object, if rating == :skip { :worthwhile } else { :showpiece })
 }
 
 pub fn assess(night: Night, object: SkyObject) -> Assessment {
@@ -66,26 +62,33 @@ pub fn assess(night: Night, object: SkyObject) -> Assessment {
   claim result.windows.is_empty() == (result.rating == :skip)
   claim result.rating == earned(night, object, samples)
 
-  track = night.track(object)
-  showpiece = try_for(criteria_for(night, object, :showpiece), track, night.minutes_needed())
-  if not showpiece.windows.is_empty() {
-    return Assessment {
+  // Anything less than a showpiece is told what really keeps it from the next rating up.
+  claim (result.limit is none) == (result.rating == :showpiece)
+  claim if result.limit is some(limit) {
+    limit.is_true_of(criteria_missed(night, object, result.rating), samples, night.minutes_needed())
+  }
+
+  (track, minutes) = (night.track(object), night.minutes_needed())
+  showpiece = criteria_for(night, object, :showpiece)
+  shortfall = match sift(showpiece, track, minutes) {
+    :windows(windows) => return Assessment {
       rating: :showpiece,
-      eyepiece: showpiece.eyepiece,
-      windows: showpiece.windows,
+      eyepiece: showpiece.eyepiece(),
+      windows,
     }
+    :limited(limit) => limit
   }
 
-  worthwhile = try_for(criteria_for(night, object, :worthwhile), track, night.minutes_needed())
-  if not worthwhile.windows.is_empty() {
-    return Assessment {
+  worthwhile = criteria_for(night, object, :worthwhile)
+  match sift(worthwhile, track, minutes) {
+    :windows(windows) => Assessment {
       rating: :worthwhile,
-      eyepiece: worthwhile.eyepiece,
-      windows: worthwhile.windows,
+      eyepiece: worthwhile.eyepiece(),
+      windows,
+      limit: shortfall,
     }
+    :limited(limit) => Assessment { rating: :skip, limit }
   }
-
-  Assessment { rating: :skip, eyepiece: none, windows: [] }
 }
 
 pub spec fn is_safe(sample: Sample) -> Bool {
@@ -104,18 +107,4 @@ pub spec fn earned(night: Night, object: SkyObject, track: [Sample]) -> Rating {
   } else {
     :skip
   }
-}
-
-data Trial { eyepiece: Eyepiece?, windows: List<Run> }
-
-fn try_for(criteria: Criteria, track: [Sample], minutes: Size) -> Trial {
-  claim every window in result.windows {
-    is_clear(criteria, track, window.first, window.last) and window.minutes() >= minutes
-  }
-
-  claim result.windows.is_empty() == not has_window(criteria, track, minutes)
-
-  obstacles = track.map(sample => criteria.obstacle(sample))
-  windows = runs.lasting(obstacles.map(obstacle => obstacle is none), minutes)
-  Trial { eyepiece: if criteria.fit is :fits(eyepiece) { eyepiece } else { none }, windows }
 }

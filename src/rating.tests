@@ -50,3 +50,36 @@ test "a galaxy's window opens when the moon sets" {
   galaxy = on_equator("galaxy", 75.0, "7.5,16,")
   expect assess(Scene { moon_risen: 165.0 }.night(), galaxy).summary() == "showpiece 60-120"
 }
+
+fn Assessment.unmet(self) -> sieve.Unmet {
+  some(:unmet(unmet)) = @limit else panic("a condition limits this object")
+  unmet
+}
+
+test "a showpiece has no limit, and a worthwhile object is told why it isn't one" {
+  expect assess_star(60.0).limit is none
+  expect assess_star(4.8).unmet().condition == :altitude
+  expect assess_star(4.8).unmet().longest_run == Run { first: 101, last: 120 }
+}
+
+test "an object that stays behind a ridge is described at its highest" {
+  unmet = assess_star(-5.0, Scene { ridges: "0,40" }).unmet()
+  expect unmet.condition == :ridge and unmet.longest_run is none and unmet.minute == 120
+}
+
+test "the limit is what spoils the last chance, and not what spoils the most minutes" {
+  scene = Scene { ridges: "0,50", moon_risen: -24.0 }
+  galaxy = on_equator("galaxy", 30.0, "9,10,")
+  expect assess(scene.night(), galaxy).unmet().condition == :moonlight
+  expect assess(Scene { ..scene, percent_lit: 0.0 }.night(), galaxy).rating == :worthwhile
+}
+
+test "the moon isn't blamed for an object that's too faint anyway" {
+  galaxy = on_equator("galaxy", 75.0, "12,2,")
+  expect assess(Scene { moon_risen: 30.0 }.night(), galaxy).unmet().condition == :brightness
+}
+
+test "a session can be too short for the group" {
+  expect assess_star(60.0, Scene { minutes: each(0, 19) }).limit is some(:short_session)
+  expect assess_star(60.0, Scene { minutes: 20 }).summary() == "showpiece 0-20"
+}

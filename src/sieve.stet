@@ -1,0 +1,118 @@
+// Sifts an object's track for windows, or else names the condition that leaves it without one.
+//
+// Different conditions may spoil different minutes. So they're applied one after another, and the
+// limit is the one that takes away the last run that was long enough.
+import ./conditions { Condition, Criteria, gets_past }
+import ./night { Sample }
+import ./runs { Run }
+
+part lemmas/sieve
+
+pub type Outcome = windows(List<Run>) | limited(Limit)
+
+pub type Limit =
+  | short_session  // The whole session is shorter than the group needs.
+  | unmet(Unmet)
+
+pub data Unmet {
+  condition: Condition,
+  longest_run: Run?,  // The most that's left once this condition is applied.
+
+  // An example: of the minutes at which this is the obstacle, the one with the object highest.
+  minute: Size,
+  sample: Sample,
+}
+
+pub fn sift(criteria: Criteria, track: [Sample], minutes: Size) -> Outcome {
+  claim (result is :windows(_)) == has_window(criteria, track, minutes)
+  claim if result is :windows(windows) {
+    not windows.is_empty() and every window in windows {
+      is_clear(criteria, track, window.first, window.last) and window.minutes() >= minutes
+    }
+  }
+
+  claim if result is :limited(limit) { limit.is_true_of(criteria, track, minutes) }
+
+  if track.size <= minutes { return :limited(:short_session) }
+
+  obstacles = track.map(sample => criteria.obstacle(sample))
+  windows = runs.lasting(obstacles.map(obstacle => obstacle is none), minutes)
+  prove if windows.first() is some(window) {
+    is_clear(criteria, track, window.first, window.first + minutes)
+  }
+
+  if not windows.is_empty() { return :windows(windows) }
+
+  condition = limiting_condition(obstacles, minutes)
+  proof obstacles_tell(criteria, track, obstacles, minutes, Int(condition))
+  proof obstacles_tell(criteria, track, obstacles, minutes, Int(condition) + 1)
+  minute = highest_blocked(track, obstacles, condition)
+  longest_run = runs_past(obstacles, condition, 0).max_by(run => run.minutes())
+  :limited(:unmet(Unmet { condition, longest_run, minute, sample: track[minute] }))
+}
+
+fn limiting_condition(obstacles: [Condition?], minutes: Size) -> Condition {
+  require obstacles.size > minutes
+
+  claim gets_through(obstacles, minutes, Int(result))
+  claim not gets_through(obstacles, minutes, Int(result) + 1)
+
+  for count, condition in Condition.all {
+    invariant gets_through(obstacles, minutes, count)
+
+    if runs_past(obstacles, condition, minutes).is_empty() { return condition }
+  }
+
+  panic("an object with no window has a limit")
+}
+
+fn runs_past(obstacles: [Condition?], condition: Condition, minutes: Size) -> List<Run> {
+  claim result.is_empty() == not gets_through(obstacles, minutes, Int(condition) + 1)
+
+  runs.lasting(obstacles.map(obstacle => gets_past(obstacle, condition)), minutes)
+}
+
+fn highest_blocked(track: [Sample], obstacles: [Condition?], condition: Condition) -> Size {
+  blocked =
+    List.filled_by(track.size, minute => minute).filter(minute => obstacles[minute] == condition)
+  blocked.max_by(minute => track[minute].direction.altitude)
+    else panic("a limit spoils some minute")
+}
+
+pub spec fn meets_all(criteria: Criteria, sample: Sample) -> Bool {
+  every condition: Condition { criteria.meets(condition, sample) }
+}
+
+pub spec fn is_clear(criteria: Criteria, track: [Sample], first: Int, last: Int) -> Bool {
+  0 <= first <= last < track.size
+    and every minute in first..=last { meets_all(criteria, track[minute]) }
+}
+
+pub spec fn has_window(criteria: Criteria, track: [Sample], minutes: Int) -> Bool {
+  any first in 0..track.size { is_clear(criteria, track, first, first + minutes) }
+}
+
+// The conditions before the limit leave a run that's long enough, and with the limit they don't.
+pub spec fn Limit.is_true_of(self, criteria: Criteria, track: [Sample], minutes: Int) -> Bool {
+  match self {
+    :short_session => track.size <= minutes
+    :unmet(unmet) => survives(criteria, track, minutes, Int(unmet.condition))
+      and not survives(criteria, track, minutes, Int(unmet.condition) + 1)
+  }
+}
+
+// Some run of this length meets all of the first `count` conditions.
+spec fn survives(criteria: Criteria, track: [Sample], minutes: Int, count: Int) -> Bool {
+  any first in 0..track.size { run_meets(criteria, track, first, first + minutes, count) }
+}
+
+spec fn run_meets(criteria: Criteria, track: [Sample], first: Int, last: Int, count: Int) -> Bool {
+  0 <= first <= last < track.size
+    and every minute in first..=last { meets_first(criteria, track[minute], count) }
+}
+
+spec fn meets_first(criteria: Criteria, sample: Sample, count: Int) -> Bool {
+  every condition: Condition {
+    if Int(condition) < count { criteria.meets(condition, sample) }
+  }
+}

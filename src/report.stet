@@ -1,0 +1,133 @@
+// Puts assessments into words for the guide.
+import unicode
+import zone { Zone }
+import ./catalog { SkyObject }
+import ./conditions { Condition, Criteria }
+import ./light
+import ./night { Night, Sample, Session }
+import ./optics { Misfit }
+import ./rating { Assessment, Rating }
+import ./runs { Run }
+
+data Entry { object: read SkyObject, assessment: Assessment }
+
+// Lists the objects by rating, with times in this zone. Those that are lost soonest come first.
+pub fn write(night: Night, objects: [SkyObject], clock: Zone) -> Text {
+  var entries = List<Entry>()
+  for object in objects {
+    entries.push(Entry { object, assessment: rating.assess(night, object) })
+  }
+
+  entries.sort_by(entry => entry.assessment.windows.last()?.last else 0)
+
+  var text = heading(night, clock)
+  for grade in reverse Rating.all {
+    rows = entries
+      .filter(entry => entry.assessment.rating == grade)
+      .map(entry => row(night, entry, clock))
+    text.add("\n{grade.name.upper_ascii()} ({rows.size})\n")
+    text.add(unicode.format_table(rows, []))
+  }
+
+  text
+}
+
+fn heading(night: Night, clock: Zone) -> Text {
+  session = night.session
+  start = clock.format("%a %-d %b %Y, %H:%M %Z", session.start)
+  end = clock.format("%H:%M %Z", session.end)
+  guests = Int(session.guests).with_noun("guest", "guests")
+  "{start} to {end}\nEach object takes {in_minutes(night.minutes_needed())} for {guests}.\n"
+}
+
+fn row(night: Night, entry: Entry, clock: Zone) -> List<Text> {
+  assessment = entry.assessment
+  var cells: List<Text> = [entry.object.name]
+  if assessment.eyepiece is some(eyepiece) {
+    cells.push(assessment.windows.map(window => span(night.session, window, clock)).join(", "))
+    cells.push("{eyepiece.name} ({night.lodge.telescope.magnification(eyepiece).to_fixed(0)}x)")
+  }
+
+  if explain(night, entry.object, assessment, clock) is some(reason) { cells.push(reason) }
+  cells
+}
+
+// Says what keeps the object from the next rating up. Returns none for a showpiece.
+pub fn explain(night: Night, object: SkyObject, assessment: Assessment, clock: Zone) -> Text? {
+  :unmet(unmet) = try assessment.limit else return "the session is too short for the group"
+  criteria = rating.criteria_missed(night, object, assessment.rating)
+  problem = problem_with(unmet.condition)
+  if unmet.longest_run is some(run) {
+    best = span(night.session, run, clock)
+    return "{problem}: leaves only {in_minutes(run.minutes())} at a stretch, {best}"
+  }
+
+  time = time_of_day(night.session, unmet.minute, clock)
+  "{problem}: {evidence(criteria, unmet.condition, unmet.sample, time)}"
+}
+
+table problem_with(condition: Condition) -> Str {
+  :horizon       => "below the horizon"
+  :ridge         => "not clear of the ridge"
+  :altitude      => "too low"
+  :eyepiece      => "no eyepiece suits it"
+  :brightness    => "too faint for the telescope"
+  :contrast      => "too diffuse, even with no moon"
+  :twilight      => "not dark enough"
+  :moonlight     => "washed out by the moon"
+  :moon_distance => "too near the moon"
+}
+
+table describe(misfit: Misfit) -> Str {
+  :overpowered => "they all magnify more than the telescope allows"
+  :too_large   => "too large for the field"
+  :unresolved  => "too close a pair for the aperture"
+  :too_small   => "looks too small"
+}
+
+fn evidence(criteria: Criteria, condition: Condition, sample: Sample, time: Str) -> Text {
+  altitude = rounded_down(sample.direction.altitude)
+  match condition {
+    :horizon => "{altitude} at best"
+    :ridge => {
+      needed = rounded_up(criteria.altitude_to_clear(sample.ridge_altitude))
+      "{altitude} up in the {compass_point(sample.direction.azimuth)} at {time}, needs {needed}"
+    }
+    :altitude => "{altitude} up at {time}, needs {rounded_up(criteria.standard.min_altitude)}"
+    :eyepiece => {
+      :misfit(misfit) = criteria.fit else panic("an object that fits meets this condition")
+      describe(misfit)
+    }
+    :brightness | :contrast => "magnitude {criteria.object.magnitude}, {altitude} up at {time}"
+    :twilight => "the sun is at {rounded_up(sample.sun_altitude)} at {time}"
+    :moonlight => {
+      factor = sample.total_glow() / sample.moonless_glow()
+      "its sky is {factor.to_fixed(1)} times as bright at {time}"
+    }
+    :moon_distance => {
+      distance = sample.moon_distance else panic("a moon that's down meets this condition")
+      needed = rounded_up(criteria.lodge.thresholds.min_moon_distance)
+      "{rounded_down(distance)} away at {time}, needs {needed}"
+    }
+  }
+}
+
+// An angle is rounded away from its threshold, so that a near miss doesn't read as a tie.
+fn rounded_down(degrees: F64) -> Text { "{((degrees * 10.0).floor() / 10.0).to_fixed(1)}°" }
+fn rounded_up(degrees: F64) -> Text { "{((degrees * 10.0).ceil() / 10.0).to_fixed(1)}°" }
+
+fn compass_point(azimuth: F64) -> Str {
+  eighths = (azimuth / 45.0).round().to_int() else panic("an azimuth is finite")
+  ["N", "NE", "E", "SE", "S", "SW", "W", "NW"][eighths % 8]
+}
+
+fn in_minutes(minutes: Int) -> Text { minutes.with_noun("minute", "minutes") }
+
+fn span(session: Session, run: Run, clock: Zone) -> Text {
+  "{time_of_day(session, run.first, clock)}-{time_of_day(session, run.last, clock)}"
+}
+
+fn time_of_day(session: Session, minute: Int, clock: Zone) -> Text {
+  clocks_change = clock.offset_at(session.start) != clock.offset_at(session.end)
+  clock.format(if clocks_change { "%H:%M %Z" } else { "%H:%M" }, session.time_of(minute))
+}

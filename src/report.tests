@@ -1,0 +1,59 @@
+import ./fixtures { Scene, on_equator }
+
+fn reason(kind: Str, risen: F64, looks: Str, scene: Scene = Scene {}) -> Text? {
+  (night, object) = (scene.night(), on_equator(kind, risen, looks))
+  explain(night, object, rating.assess(night, object), Zone.new_utc())
+}
+
+test "a reason about position gives the angle that fell short" {
+  expect reason("star", -40.0, "1,,") == "below the horizon: -10.0° at best"
+  expect reason("star", 160.05, "1,,", Scene { ridges: "0,25" })
+    == "not clear of the ridge: 19.9° up in the W at 20:00, needs 26.0°"
+  expect reason("star", 170.01, "1,,") == "too low: 9.9° up at 20:00, needs 10.0°"
+}
+
+test "a reason about the telescope says how the object fell short" {
+  expect reason("cluster", 60.0, "1,110,") == "no eyepiece suits it: too large for the field"
+  expect reason("star", 40.0, "12.5,,")
+    == "too faint for the telescope: magnitude 12.5, 70.0° up at 22:00"
+  expect reason("galaxy", 40.0, "9,30,")
+    == "too diffuse, even with no moon: magnitude 9, 70.0° up at 22:00"
+}
+
+test "a reason about the sun or the moon says what it does" {
+  expect reason("star", 40.0, "1,,", Scene { sun_risen: 153.0 })
+    == "not dark enough: the sun is at -3.0° at 22:00"
+  expect reason("galaxy", 40.0, "9,10,", Scene { moon_risen: 100.0 }) is some(text)
+    and text.starts_with("washed out by the moon: its sky is ")
+    and text.ends_with(" times as bright at 22:00")
+  expect reason("star", 55.05, "1,,", Scene { moon_risen: 60.0 })
+    == "too near the moon: 4.9° away at 22:00, needs 10.0°"
+}
+
+test "a reason about time says how much is left" {
+  expect reason("star", -17.0, "1,,") == "too low: leaves only 12 minutes at a stretch, 21:48-22:00"
+  expect reason("star", 60.0, "1,,", Scene { minutes: 19 })
+    == "the session is too short for the group"
+  expect reason("star", 60.0, "1,,") is none
+}
+
+test "objects are listed by rating, and then by how soon they're lost" {
+  objects = [("Below", -40.0), ("High", 60.0), ("Rising", -5.0), ("Sinking\n", 140.0)].map(
+    ((name, risen)) => SkyObject { ..on_equator("star", risen, "1,,"), name }
+  )
+  expect write(Scene {}.night(), objects, Zone.new_utc()) == """
+    Sat 1 Jan 2000, 20:00 UTC to 22:00 UTC
+    Each object takes 20 minutes for 10 guests.
+
+    SHOWPIECE (2)
+    Sinking\u{FFFD}  20:00-20:39  40 mm (50x)
+    High      20:00-22:00  40 mm (50x)
+
+    WORTHWHILE (1)
+    Rising  21:00-22:00  40 mm (50x)  too low: 25.0° up at 22:00, needs 30.0°
+
+    SKIP (1)
+    Below  below the horizon: -10.0° at best
+
+    """
+}

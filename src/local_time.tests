@@ -1,0 +1,32 @@
+import ./fixtures { equator_lodge, moment }
+
+fn in_denver(date: Str, from: Str, to: Str) -> Session {
+  session(
+    clock_of(Lodge { ..equator_lodge, time_zone: "America/Denver" }),
+    Date.parse(date) else panic("a test's date is valid"),
+    TimeOfDay.parse(from) else panic("a test's time is valid"),
+    TimeOfDay.parse(to) else panic("a test's time is valid"),
+    1,
+  )
+}
+
+test "a session may run past midnight" {
+  late = in_denver("2026-12-31", "22:30", "00:15")
+  expect late.start == moment("2027-01-01T05:30:00Z") and late.minutes() == 105
+}
+
+test "a session keeps its real length when the clocks change" {
+  expect in_denver("2027-03-13", "23:00", "04:00").minutes() == 240
+  expect in_denver("2027-11-06", "23:00", "04:00").minutes() == 360
+}
+
+test "a time that comes twice means the first" {
+  expect in_denver("2027-11-06", "23:00", "01:30").minutes() == 150
+}
+
+test "a time that can't be used is refused" {
+  expect in_denver("2027-03-13", "23:00", "02:30") fails BadTime.skipped(_)
+  expect in_denver("2027-01-08", "19:00:30", "21:00") fails BadTime.has_seconds
+  expect in_denver("9999-12-31", "23:00", "01:00") fails BadTime.past_calendar
+  expect clock_of(Lodge { ..equator_lodge, time_zone: "Desert" }) fails BadTime.unknown_zone(_)
+}

@@ -25,3 +25,10 @@ test "a row that can't be judged is refused, with its line" {
   )
   expect parse(header + row) fails csv.RecordError { line: 2, .. }
 }
+
+test "a catalog may have no objects, but it needs its headings" {
+  expect parse(header).is_empty()
+  expect parse(each("", "M1,nebula,05:34,22:01,8.4,6,4")) fails sheets.MissingColumn {
+    name: "name",
+  }
+}

@@ -26,9 +26,8 @@ fn dimmed(magnitudes: F64) -> F64 { F64(10.0).pow(-0.4 * magnitudes) }
 
 const one_nanolambert_in_magnitudes = 26.331
 
-// These two convert between nanolamberts and magnitudes per square arcsecond.
+// Converts magnitudes per square arcsecond to nanolamberts.
 fn glow_of(magnitudes: F64) -> F64 { dimmed(magnitudes - one_nanolambert_in_magnitudes) }
-pub fn magnitudes_of(glow: F64) -> F64 { one_nanolambert_in_magnitudes - 2.5 * glow.log10() }
 
 // Returns how much air starlight crosses, where 1 is straight up. This is Rozenberg's formula,
 // which ends at the horizon.

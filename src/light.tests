@@ -1,5 +1,7 @@
 const mauna_kea = Sky { darkness: 21.587, extinction: 0.172 }
 
+fn magnitudes_of(glow: F64) -> F64 { one_nanolambert_in_magnitudes - 2.5 * glow.log10() }
+
 // Returns the direction that's this far from the southern horizon, passing overhead.
 fn along_meridian(angle: F64) -> Horizontal {
   if angle <= 90.0 { return Horizontal { altitude: angle, azimuth: 180.0 } }

@@ -3,7 +3,6 @@ import unicode
 import zone { Zone }
 import ./catalog { SkyObject }
 import ./conditions { Condition, Criteria }
-import ./light
 import ./night { Night, Sample, Session }
 import ./optics { Misfit }
 import ./rating { Assessment, Rating }
@@ -25,7 +24,13 @@ pub fn write(night: Night, objects: [SkyObject], clock: Zone) -> Text {
     rows = entries
       .filter(entry => entry.assessment.rating == grade)
       .map(entry => row(night, entry, clock))
-    text.add("\n{grade.name.upper_ascii()} ({rows.size})\n")
+    caption = if grade == :worthwhile and not rows.is_empty() {
+      ", and why each isn't a showpiece"
+    } else {
+      ""
+    }
+
+    text.add("\n{grade.name.upper_ascii()} ({rows.size}){caption}\n")
     text.add(unicode.format_table(rows, []))
   }
 
@@ -98,7 +103,11 @@ fn evidence(criteria: Criteria, condition: Condition, sample: Sample, time: Str)
       :misfit(misfit) = criteria.fit else panic("an object that fits meets this condition")
       describe(misfit)
     }
-    :brightness | :contrast => "magnitude {criteria.object.magnitude}, {altitude} up at {time}"
+    :brightness => "magnitude {criteria.object.magnitude}, {altitude} up at {time}"
+    :contrast => {
+      brightness = criteria.object.surface_brightness() else panic("only a glow needs contrast")
+      "{brightness.to_fixed(1)} mag/arcsec², {altitude} up at {time}"
+    }
     :twilight => "the sun is at {rounded_up(sample.sun_altitude)} at {time}"
     :moonlight => {
       factor = sample.total_glow() / sample.moonless_glow()

@@ -17,7 +17,7 @@ test "a reason about the telescope says how the object fell short" {
   expect reason("star", 40.0, "12.5,,")
     == "too faint for the telescope: magnitude 12.5, 70.0° up at 22:00"
   expect reason("galaxy", 40.0, "9,30,")
-    == "too diffuse, even with no moon: magnitude 9, 70.0° up at 22:00"
+    == "too diffuse, even with no moon: 25.0 mag/arcsec², 70.0° up at 22:00"
 }
 
 test "a reason about the sun or the moon says what it does" {
@@ -49,7 +49,7 @@ test "objects are listed by rating, and then by how soon they're lost" {
     Sinking\u{FFFD}  20:00-20:39  40 mm (50x)
     High      20:00-22:00  40 mm (50x)
 
-    WORTHWHILE (1)
+    WORTHWHILE (1), and why each isn't a showpiece
     Rising  21:00-22:00  40 mm (50x)  too low: 25.0° up at 22:00, needs 30.0°
 
     SKIP (1)

@@ -1,0 +1,148 @@
+// Tries the rules in NOTES.md on generated evenings, from the guide's tables to the assessment.
+// This covers the geometry and the interpolation that the proofs take as given.
+import random
+import zone
+import ./almanac { MoonRow, MoonTable, SunRow, SunTable }
+import ./angles { Declination, RightAscension }
+import ./catalog { SkyObject }
+import ./fixtures { Scene, equator_lodge, risen_by, start }
+import ./horizon { Horizon, Point }
+import ./lodge { Guests, Lodge }
+import ./night { Night, Session }
+import ./rating { Assessment, Rating, assess }
+import ./report
+import ./sphere { Location }
+
+data Evening {
+  latitude: F64,
+  ridges: List<Point>,
+  guests: Guests,
+  sun_risen: F64,
+  moon_risen: F64,
+  moon_dec: F64,
+  object: SkyObject,
+}
+
+fn between(edit rng: random.Rng, low: F64, high: F64) -> F64 { low + rng.float() * (high - low) }
+
+// The ridges are low hills, with spires that an object crosses in about a minute.
+fn evening(seed: Int) -> Evening {
+  var rng = random.new(seed), ridges = List<Point>()
+  for sector in 0..12 {
+    (foot, hill) =
+      (F64(sector) * 30.0 + between(edit rng, 0.0, 29.0), between(edit rng, -2.0, 30.0))
+    ridges.push(Point { azimuth: foot, altitude: hill })
+    ridges.push(Point { azimuth: foot + 0.1, altitude: between(edit rng, 0.0, 80.0) })
+    ridges.push(Point { azimuth: foot + 0.2, altitude: hill })
+  }
+
+  Evening {
+    latitude: between(edit rng, -50.0, 50.0),
+    ridges,
+    guests: Guests(1 + rng.below(30)),
+    sun_risen: between(edit rng, 165.0, 220.0),
+    moon_risen: between(edit rng, -20.0, 180.0),
+    moon_dec: between(edit rng, -28.0, 28.0),
+    object: SkyObject {
+      name: "X",
+      kind: :galaxy,
+      ra: risen_by(between(edit rng, -20.0, 170.0)),
+      dec: Declination { degrees: between(edit rng, -70.0, 70.0) },
+      magnitude: between(edit rng, 4.0, 10.0),
+      size: between(edit rng, 1.0, 15.0),
+    },
+  }
+}
+
+fn Evening.assess(self, percent_lit: F64, next_day_percent_lit: F64) -> Assessment {
+  sun = [start, start + 24h].map(time => SunRow {
+    time,
+    ra: risen_by(@sun_risen),
+    dec: Declination { degrees: 0.0 },
+  })
+
+  dec = Declination { degrees: @moon_dec }
+  moon = [
+    MoonRow { time: start, ra: risen_by(@moon_risen), dec, percent_lit },
+    MoonRow {
+      time: start + 24h,
+      ra: risen_by(@moon_risen - 13.0),
+      dec,
+      percent_lit: next_day_percent_lit,
+    },
+  ]
+  site = Lodge { ..equator_lodge, location: Location { latitude: @latitude, longitude: 0.0 } }
+  session = Session { start, end: start + 2h, guests: @guests }
+  assess(Night(site, Horizon(@ridges), SunTable(sun), MoonTable(moon), session), @object)
+}
+
+// This uses the textbook's spherical triangle and a plain search, and none of the library's code.
+fn Evening.height_above_ridge(self, second: Int) -> F64 {
+  hour_angle = (40.78917 + F64(second) * 360.0 / 86_164.09 - @object.ra.degrees).to_radians()
+  (latitude, dec) = (@latitude.to_radians(), @object.dec.degrees.to_radians())
+  altitude = (latitude.sin() * dec.sin() + latitude.cos() * dec.cos() * hour_angle.cos()).asin()
+  northward = dec.tan() * latitude.cos() - latitude.sin() * hour_angle.cos()
+  azimuth = (-hour_angle.sin()).atan2(northward).to_degrees()
+
+  left = @ridges.min_by(point => clockwise(point.azimuth, azimuth)) else panic("there are ridges")
+  right = @ridges.min_by(point => clockwise(azimuth, point.azimuth)) else panic("there are ridges")
+  slope = (right.altitude - left.altitude) / clockwise(left.azimuth, right.azimuth)
+  altitude.to_degrees() - (left.altitude + slope * clockwise(left.azimuth, azimuth))
+}
+
+fn clockwise(from: F64, to: F64) -> F64 { (to - from).floor_mod(360.0) }
+
+test "a recommended object is clear of the ridges, even between the sampled minutes" {
+  var split_nights = 0
+  for seed in 0..400 {
+    tonight = evening(seed)
+    windows = tonight.assess(0.0, 0.0).windows
+    if windows.size > 1 { split_nights += 1 }
+    for window in windows {
+      for second in window.first * 60..=window.last * 60 by 10 {
+        expect tonight.height_above_ridge(second) > 1.0
+      }
+    }
+  }
+
+  expect split_nights >= 10
+}
+
+test "a moon table with a fuller moon never improves a rating" {
+  var changes = Set<(Rating, Rating)>()
+  for seed in 0..200 {
+    tonight = evening(seed)
+    ratings = [(0.0, 2.0), (40.0, 50.0), (80.0, 72.0), (99.0, 100.0)].map(
+      ((today, next_day)) => tonight.assess(today, next_day).rating
+    )
+    for i in 1..ratings.size {
+      expect Int(ratings[i]) <= Int(ratings[i - 1])
+      changes.add((ratings[0], ratings[i]))
+    }
+  }
+
+  expect changes.size == 6  // Every way to keep or lose a rating came up.
+}
+
+test "a new moon cures what's blamed on moonlight, and nothing else" {
+  var blamed = 0
+  for seed in 0..200 {
+    (full, new) = (evening(seed).assess(100.0, 100.0), evening(seed).assess(0.0, 0.0))
+    some(:unmet(unmet)) = full.limit else continue
+    if unmet.condition == :moonlight {
+      blamed += 1
+      expect Int(new.rating) > Int(full.rating)
+        or (new.limit is some(:unmet(other)) and other.condition == :moon_distance)
+    } else if unmet.condition != :moon_distance {
+      expect new.rating == full.rating
+    }
+  }
+
+  expect blamed >= 10
+}
+
+test "any lodge and any object get a list" (site: Lodge, object: SkyObject, sun: u8, moon: u8) {
+  quick = Lodge { ..site, pace: lodge.Pace { setup_minutes: 0, seconds_per_guest: 12 } }
+  scene = Scene { lodge: quick, minutes: 5, sun_risen: F64(sun), moon_risen: F64(moon) }
+  expect report.write(scene.night(), [object], zone.Zone.new_utc()).contains("(1)")
+}

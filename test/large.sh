@@ -1,0 +1,20 @@
+#!/bin/sh
+# Rates a catalog the size of the NGC through a whole night, against a finely surveyed outline.
+set -eu
+here=$(dirname "$0")
+
+mkdir lodge
+cp "$here"/../example/* lodge
+awk 'BEGIN {
+  print "azimuth,altitude"
+  for (i = 0; i < 3600; i++) printf "%.1f,%.2f\n", i / 10, 15 + 10 * sin(i / 200) + i % 3
+}' > lodge/horizon.csv
+awk 'BEGIN {
+  print "name,kind,ra,dec,magnitude,size_arcmin,width_arcmin"
+  for (i = 1; i <= 8000; i++)
+    printf "N%d,galaxy,%.1fd,%d,%d,%d,\n", i, i * 137 % 3600 / 10, i % 181 - 90, 4 + i % 11, 1 + i % 29
+}' > lodge/catalog.csv
+
+"$PROGRAM" lodge --date 2027-01-15 --from 18:00 --to 06:00 --guests 20 > out
+test "$(grep -c '^N[0-9]' out)" = 8000
+test "$(grep -cE '^(SHOWPIECE|WORTHWHILE|SKIP) \([1-9]' out)" = 3

@@ -5,14 +5,13 @@ import zone { LocalTime, Zone }
 import ./lodge { Guests, Lodge }
 import ./night { Session }
 
-pub type BadTime = unknown_zone(Text) | skipped(LocalTime) | has_seconds | past_calendar
+pub type BadTime = unknown_zone(Text) | skipped(LocalTime) | past_calendar
 
 BadTime is Shown {
   fn text(self) -> Text {
     match self {
       :unknown_zone(name) => "the lodge's time_zone, {name}, isn't a name such as America/Phoenix"
       :skipped(local) => "the lodge's clocks skip {local}"
-      :has_seconds => "a session has to start and end on a whole minute"
       :past_calendar => "the session ends after the year 9999"
     }
   }
@@ -34,8 +33,6 @@ pub fn session(clock: Zone, date: Date, from: TimeOfDay, to: TimeOfDay, guests: 
 }
 
 fn moment_of(clock: Zone, local: LocalTime) -> Moment {
-  // Windows are printed without seconds, so they would seem to open before they do.
-  if local.time.second != 0 or local.time.ms != 0 { fail BadTime.has_seconds }
   match clock.to_moment(local) {
     :unique(moment) | :ambiguous(moment, _) => moment
     :skipped(_, _) => fail BadTime.skipped(local)

@@ -26,7 +26,6 @@ test "a time that comes twice means the first" {
 
 test "a time that can't be used is refused" {
   expect in_denver("2027-03-13", "23:00", "02:30") fails BadTime.skipped(_)
-  expect in_denver("2027-01-08", "19:00:30", "21:00") fails BadTime.has_seconds
   expect in_denver("9999-12-31", "23:00", "01:00") fails BadTime.past_calendar
   expect clock_of(Lodge { ..equator_lodge, time_zone: "Desert" }) fails BadTime.unknown_zone(_)
 }

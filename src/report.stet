@@ -138,5 +138,9 @@ fn span(session: Session, run: Run, clock: Zone) -> Text {
 
 fn time_of_day(session: Session, minute: Int, clock: Zone) -> Text {
   clocks_change = clock.offset_at(session.start) != clock.offset_at(session.end)
-  clock.format(if clocks_change { "%H:%M %Z" } else { "%H:%M" }, session.time_of(minute))
+  time = session.time_of(minute)
+
+  // If its seconds were dropped, a window would seem to open before it does.
+  pattern = if clock.to_local(time).time.second == 0 { "%H:%M" } else { "%H:%M:%S" }
+  clock.format(if clocks_change { "{pattern} %Z" } else { pattern }, time)
 }

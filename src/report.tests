@@ -57,3 +57,14 @@ test "objects are listed by rating, and then by how soon they're lost" {
 
     """
 }
+
+test "a time has seconds, or its zone, only if it would mislead without them" {
+  denver = zone.parse_posix("MST7MDT,M3.2.0,M11.1.0") else panic("that's a zone")
+  (start, expected) = each(
+    ("2027-01-09T02:00:00Z", "19:00-20:00"),
+    ("2027-01-09T02:00:45Z", "19:00:45-20:00:45"),
+    ("2027-11-07T07:30:00Z", "01:30 MDT-01:30 MST"),
+  )
+  session = Session { start: fixtures.moment(start), end: fixtures.moment(start) + 1h, guests: 1 }
+  expect span(session, Run { first: 0, last: 60 }, denver) == expected
+}

@@ -4,7 +4,7 @@ import ./conditions { Condition, Criteria }
 import ./light { Glow, Sky }
 import ./night { Night, Sample, SunAndMoon }
 import ./rating { assess, criteria_for }
-import ./sieve { has_window, is_clear, meets_all }
+import ./sieve { has_window, meets_all }
 
 pub proof fn brighter_moon_never_improves_a_rating(dim: Night, bright: Night, object: SkyObject) {
   require bright.only_has_a_fuller_moon_than(dim)
@@ -40,12 +40,6 @@ proof fn window_survives(criteria: Criteria, dim: [Sample], bright: [Sample], mi
     if meets_all(criteria, bright[minute]) { meets_all(criteria, dim[minute]) }
   } by {
     minute_survives(criteria, dim[minute], bright[minute])
-  }
-
-  prove every first in 0..dim.size {
-    if is_clear(criteria, bright, first, first + minutes) {
-      is_clear(criteria, dim, first, first + minutes)
-    }
   }
 }
 

@@ -23,12 +23,7 @@ pub fn lasting(usable: [Bool], minutes: Size) -> List<Run> {
 
   var runs = List<Run>(), first = 0
   for minute in 0..usable.size + 1 {
-    invariant 0 <= first <= minute
-    invariant first == 0 or first > usable.size or not usable[first - 1]
     invariant every i in first..minute { i < usable.size and usable[i] }
-    invariant every run in runs {
-      is_unbroken(usable, run.first, run.last) and run.minutes() >= minutes
-    }
 
     invariant every start in 0..first {
       if is_unbroken(usable, start, start + minutes) {

@@ -44,7 +44,6 @@ pub fn sift(criteria: Criteria, track: [Sample], minutes: Size) -> Outcome {
   if not windows.is_empty() { return :windows(windows) }
 
   condition = limiting_condition(obstacles, minutes)
-  proof obstacles_tell(criteria, track, obstacles, minutes, Int(condition))
   proof obstacles_tell(criteria, track, obstacles, minutes, Int(condition) + 1)
   minute = highest_blocked(track, obstacles, condition)
   longest_run = runs_past(obstacles, condition, 0).max_by(run => run.minutes())
@@ -58,6 +57,7 @@ fn limiting_condition(obstacles: [Condition?], minutes: Size) -> Condition {
   claim not gets_through(obstacles, minutes, Int(result) + 1)
 
   for count, condition in Condition.all {
+    // The conditions that have been applied so far still leave a run that's long enough.
     invariant gets_through(obstacles, minutes, count)
 
     if runs_past(obstacles, condition, minutes).is_empty() { return condition }

@@ -29,8 +29,6 @@ proof fn sum_keeps_order(a: F64, b: F64, more_a: F64, more_b: F64) {
   require 0.0 <= a <= more_a <= 1.0, 0.0 <= b <= more_b <= 1.0
 
   claim 0.0 <= a + b <= more_a + more_b
-
-  prove a + b <= more_a + b <= more_a + more_b
 }
 
 proof fn powers_keep_order(low: F64, high: F64) {
@@ -38,16 +36,4 @@ proof fn powers_keep_order(low: F64, high: F64) {
 
   claim 0.0 <= squared(low) <= squared(high) <= 1.0
   claim 0.0 <= eighth_power(low) <= eighth_power(high) <= 1.0
-
-  square_keeps_order(low, high)
-  square_keeps_order(squared(low), squared(high))
-  square_keeps_order(squared(squared(low)), squared(squared(high)))
-}
-
-proof fn square_keeps_order(low: F64, high: F64) {
-  require 0.0 <= low <= high <= 1.0
-
-  claim 0.0 <= squared(low) <= squared(high) <= 1.0
-
-  prove low * low <= low * high <= high * high
 }

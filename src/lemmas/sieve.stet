@@ -24,14 +24,4 @@ proof fn obstacles_tell(
   require every minute, sample in track { obstacles[minute] == criteria.obstacle(sample) }
 
   claim gets_through(obstacles, minutes, count) == survives(criteria, track, minutes, count)
-
-  prove every minute, sample in track {
-    meets_first(criteria, sample, count)
-      == if obstacles[minute] is some(obstacle) { Int(obstacle) >= count } else { true }
-  }
-
-  prove every first in 0..track.size {
-    run_gets_through(obstacles, first, first + minutes, count)
-      == run_meets(criteria, track, first, first + minutes, count)
-  }
 }

@@ -1,5 +1,15 @@
 # Notes
 
+## Open questions
+- Should a nebula's bright core count? Contrast goes by the mean brightness over the catalog's size,
+  which is cautious: the Orion Nebula is a skip at full moon, though its core still shows. For now,
+  the guide can list a core as an object of its own.
+- What form do the guide's sun and moon tables take? They're read as an almanac's right ascension
+  and declination, which serve any site, and not as altitude and azimuth.
+- What makes a moon "brighter"? It's taken to mean more fully lit, in the same place. The moon's
+  changing distance and its eclipses are ignored.
+- Is the moon itself something to show? It isn't rated, since catalog objects stay fixed all session.
+
 ## Rules that must always hold
 1. An object behind a ridge is never recommended at that time.
 2. Every sampled minute of a reported window meets all the conditions.
@@ -8,3 +18,25 @@
 5. An object that has a good enough window is never left off the list, or rated lower than it earned.
 6. The limiting condition is one that really holds the object back. The moon is never blamed for an
    object that would miss the list anyway.
+
+## Other rules
+- Both ends of a window are sampled, so 20 minutes take 21 good samples. The group's time is rounded
+  up to a whole minute, and has to fit in one unbroken window.
+- Each object is rated alone. The list isn't a schedule, so windows of different objects overlap.
+- A showpiece's windows are only the times when it meets the showpiece thresholds.
+- The limit is what keeps an object from the next rating up, so a showpiece has none. Conditions are
+  applied in the order horizon, ridge, altitude, eyepiece, brightness, contrast, twilight, moonlight
+  and distance from the moon. The one named is the first that leaves no run long enough, and later
+  ones may fail too.
+- A minute's ridge is the highest that the object passes from the minute before to the minute after.
+- Refraction isn't counted in an object's favor, and nothing below altitude 0 is shown, even from a
+  summit.
+- A moon behind a ridge still lights the sky, and objects still have to keep their distance from it.
+- The eyepiece is the lowest power that frames the object, unless a higher one that also frames it
+  gets more of the telescope's light into a 7 mm pupil. A double also has to meet Dawes's limit.
+- A session that the tables don't wholly cover is refused, and so is a file with any bad row.
+- A right ascension with no unit is refused, as are two altitudes for one azimuth and two rows for
+  one time.
+- When the clocks change, a time that comes twice means the first, and a skipped one is refused.
+- Within a rating, the object whose last window closes soonest is listed first. Ties and skips keep
+  the catalog's order.

@@ -4,6 +4,9 @@
 - Should a nebula's bright core count? Contrast goes by the mean brightness over the catalog's size,
   which is cautious: the Orion Nebula is a skip at full moon, though its core still shows. For now,
   the guide can list a core as an object of its own.
+- Should `ridge_clearance` also keep an object away from a cliff's side? It's taken as a gap above
+  the ridge, so beside a cliff the object only has to be wholly in view. If an outline's azimuths
+  are rough, the guide can draw the cliff a little wider.
 - What form do the guide's sun and moon tables take? They're read as an almanac's right ascension
   and declination, which serve any site, and not as altitude and azimuth.
 - What makes a moon "brighter"? It's taken to mean more fully lit, in the same place. The moon's
@@ -11,7 +14,7 @@
 - Is the moon itself something to show? It isn't rated, since catalog objects stay fixed all session.
 
 ## Rules that must always hold
-1. An object behind a ridge is never recommended at that time.
+1. An object that's even partly behind a ridge is never recommended at that time.
 2. Every sampled minute of a reported window meets all the conditions.
 3. A reported window is long enough for the whole group.
 4. A brighter moon never improves a rating.
@@ -28,7 +31,9 @@
   applied in the order horizon, ridge, altitude, eyepiece, brightness, contrast, twilight, moonlight
   and distance from the moon. The one named is the first that leaves no run long enough, and later
   ones may fail too.
-- A minute's ridge is the highest that the object passes from the minute before to the minute after.
+- A minute's ridge is the highest that any part of the object passes, from the minute before to the
+  minute after. The object counts as a disc as wide as its long axis, and its lowest point has to
+  clear that ridge, even one that's only under its side.
 - Refraction isn't counted in an object's favor, and nothing below altitude 0 is shown, even from a
   summit.
 - A moon behind a ridge still lights the sky, and objects still have to keep their distance from it.

@@ -1,7 +1,7 @@
 // The outline of the ridges around the telescope: surveyed points, joined by straight lines.
 import csv
 import ./sheets
-import ./sphere { Bearing, Elevation, interpolate }
+import ./sphere { Bearing, Distance, Elevation, interpolate }
 
 pub data Point { azimuth: Bearing, altitude: Elevation }
 Point is csv.Csv
@@ -59,11 +59,24 @@ pub fn Horizon.altitude_at(self, azimuth: Bearing) -> F64 {
   interpolate(left.altitude, right.altitude, share)
 }
 
-// Returns the outline's greatest altitude on the shorter way between two azimuths.
-pub fn Horizon.highest_between(self, a: Bearing, b: Bearing) -> F64 {
+// Returns the outline's greatest altitude on the shorter way between two azimuths, and for `reach`
+// degrees beyond each.
+pub fn Horizon.highest_between(self, a: Bearing, b: Bearing, reach: Distance = 0.0) -> F64 {
   (low, high) = (min(a, b), max(a, b))
-  if high - low <= 180.0 { return @highest_clockwise(low, high) }
-  max(@highest_clockwise(high, 360.0), @highest_clockwise(0.0, low))
+  if high - low <= 180.0 { return @highest_around(low, high, reach) }
+  max(@highest_around(high, 360.0, reach), @highest_around(0.0, low, reach))
+}
+
+// What reaches past north carries on at the other end of the outline.
+fn Horizon.highest_around(self, low: Bearing, high: Bearing, reach: Distance) -> F64 {
+  (from, to) = (low - reach, high + reach)
+  var highest = @highest_clockwise(max(from, 0.0), min(to, 360.0))
+  if from <= 0.0 {
+    highest = max(highest, @highest_clockwise(from + 360.0, 360.0))
+  }
+
+  if to >= 360.0 { highest = max(highest, @highest_clockwise(0.0, to - 360.0)) }
+  highest
 }
 
 fn Horizon.highest_clockwise(self, low: Bearing, high: Bearing) -> F64 {

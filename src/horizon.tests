@@ -17,6 +17,13 @@ test "a peak between two azimuths is found, even across north" {
   expect parse("azimuth,altitude\n359,0\n0,30\n1,0\n180,50\n").highest_between(358.0, 2.0) == 30.0
 }
 
+test "so is one that's just within reach, on either side of north" {
+  (peak, azimuth) = each((359.0, 1.0), (1.0, 359.0), (100.0, 102.0), (100.0, 98.0))
+  ridges = parse("azimuth,altitude\n{peak - 0.01},0\n{peak},30\n{peak + 0.01},0\n")
+  expect ridges.highest_between(azimuth, azimuth, 2.01) == 30.0
+  expect ridges.highest_between(azimuth, azimuth, 1.98) == 0.0
+}
+
 test "an outline may close on itself, but not disagree with itself" {
   expect parse("azimuth,altitude\n0,5\n180,9\n360,5\n").altitude_at(270.0) == 7.0
   expect parse("azimuth,altitude\n0,5\n360,6\n") fails BadOutline.two_heights(_)
@@ -44,6 +51,7 @@ test "the highest point matches a walk along the outline" (
   heights: Map<WholeAzimuth, Elevation>,
   from: WholeAzimuth,
   span: WholeAzimuth,
+  reach: WholeAzimuth,
 ) {
   if heights.is_empty() { return }
   ridges =
@@ -52,4 +60,10 @@ test "the highest point matches a walk along the outline" (
   var highest = -90.0
   for azimuth in from..=to { highest = max(highest, model_altitude(heights, azimuth)) }
   expect ridges.highest_between(F64(from), F64(to % 360)).is_near(highest, 1e-9)
+
+  for azimuth in from - reach / 2..=to + reach / 2 {
+    highest = max(highest, model_altitude(heights, azimuth))
+  }
+
+  expect ridges.highest_between(F64(to % 360), F64(from), F64(reach / 2)).is_near(highest, 1e-9)
 }

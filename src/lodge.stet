@@ -2,7 +2,7 @@
 import json { Json }
 import ./light { Sky }
 import ./optics { Framing, Telescope }
-import ./sphere { Location }
+import ./sphere { Distance, Location }
 
 pub data Lodge {
   location: Location,
@@ -24,7 +24,6 @@ pub data Pace {
 }
 
 pub type Height = F64 where 0.0 <= it <= 90.0, "must be 0 to 90 degrees"
-pub type Distance = F64 where 0.0 <= it <= 180.0, "must be 0 to 180 degrees"
 pub type Margin = F64 where 0.0 <= it <= 30.0, "must be 0 to 30 magnitudes"
 pub type Contrast = F64 where -30.0 <= it <= 30.0, "must be -30 to 30 magnitudes"
 

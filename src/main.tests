@@ -23,6 +23,15 @@ test "the example lodge at new moon" with scenarios {
   })
 }
 
+// The nebula's radius is 0.54 degrees. At 22:13 and at 23:31, its center is 0.45 from the wall.
+test "a window closes before a cliff hides the side of the Orion Nebula" with scenarios {
+  with_example(() => {
+    write_file("example/horizon.csv", "azimuth,altitude\n0,5\n170,5\n170.01,70\n200,70\n200.01,5\n")
+    list = run_command("example --date 2027-01-08 --from 20:00 --to 01:00 --guests 12").stdout
+    expect list.lines().has("Orion Nebula    20:00-22:11, 23:33-01:00  35 mm (40x)")
+  })
+}
+
 test "a mistake in a file is reported with its place" with scenarios {
   with_example(() => {
     write_file("example/horizon.csv", "azimuth,altitude\n0,5\n90,95\n")

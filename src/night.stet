@@ -4,7 +4,7 @@ import ./catalog { SkyObject }
 import ./horizon { Horizon }
 import ./light { Glow, Sky }
 import ./lodge { Guests, Lodge }
-import ./sphere { Equatorial, Horizontal, Location }
+import ./sphere { Distance, Equatorial, Horizontal, Location }
 
 part lemmas/night
 
@@ -50,7 +50,7 @@ pub fn Night.minutes_needed(self) -> Size { @lodge.pace.minutes_for(@session.gue
 // Where an object is at one minute, and what the sky is like around it.
 pub data Sample {
   direction: Horizontal,
-  // The highest ridge that it passes from the minute before to the minute after.
+  // The highest ridge that any part of it passes, from the minute before to the minute after.
   ridge_altitude: F64,
   sun_altitude: F64,
   moon_distance: F64?,  // This is none while the moon is down.
@@ -64,7 +64,7 @@ pub fn Sample.total_glow(self) -> F64 { @moonless_glow() + @moon_glow }
 
 // Returns a sample for each minute of the session.
 pub fn Night.track(self, object: SkyObject) -> List<Sample> {
-  spec directions = path_of(object, @lodge.location, @session)
+  spec places = path_of(object, @lodge.location, @session)
   claim result.size == @session.minutes() + 1
   claim every minute, sample in result {
     identical(
@@ -72,33 +72,40 @@ pub fn Night.track(self, object: SkyObject) -> List<Sample> {
       Sample(
         @lodge.sky,
         @lights[minute],
-        directions[minute],
-        ridge_passed(@horizon, directions, minute),
+        places[minute].center,
+        ridge_passed(@horizon, places, minute),
       ),
     )
   }
 
   path = path_of(object, @lodge.location, @session)
   List.filled_by(@lights.size, minute => {
-    Sample(@lodge.sky, @lights[minute], path[minute], ridge_passed(@horizon, path, minute))
+    Sample(@lodge.sky, @lights[minute], path[minute].center, ridge_passed(@horizon, path, minute))
   })
 }
 
-fn path_of(object: SkyObject, location: Location, session: Session) -> List<Horizontal> {
+// The catalog doesn't say which way an object is turned, so it's a disc as wide as its long axis.
+data Place { center: Horizontal, half_width: Distance }
+
+fn path_of(object: SkyObject, location: Location, session: Session) -> List<Place> {
   position =
     Equatorial { ra: object.ra.degrees, dec: object.dec.degrees }.precessed_to(session.start)
-  List.filled_by(
-    session.minutes() + 1,
-    minute => position.seen_from(location, session.time_of(minute)),
-  )
+  List.filled_by(session.minutes() + 1, minute => {
+    center = position.seen_from(location, session.time_of(minute))
+    Place { center, half_width: center.half_width(object.radius_degrees()) }
+  })
 }
 
-// Looking along the path catches a spire so narrow that the object crosses it between two samples.
-fn ridge_passed(ridges: Horizon, path: [Horizontal], minute: Int) -> F64 {
-  here = path[minute].azimuth
-  before = path[max(minute - 1, 0)].azimuth
-  after = path[min(minute + 1, path.size - 1)].azimuth
-  max(ridges.highest_between(before, here), ridges.highest_between(here, after))
+// Looking along the path catches a spire so narrow that the object crosses it between two samples,
+// and looking to each side catches a cliff that hides only its edge.
+fn ridge_passed(ridges: Horizon, path: [Place], minute: Int) -> F64 {
+  (before, here, after) =
+    (path[max(minute - 1, 0)], path[minute], path[min(minute + 1, path.size - 1)])
+  max(ridge_between(ridges, before, here), ridge_between(ridges, here, after))
+}
+
+fn ridge_between(ridges: Horizon, a: Place, b: Place) -> F64 {
+  ridges.highest_between(a.center.azimuth, b.center.azimuth, max(a.half_width, b.half_width))
 }
 
 fn Sample.new(sky: Sky, lights: SunAndMoon, direction: Horizontal, ridge_altitude: F64) -> Sample {

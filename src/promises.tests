@@ -11,7 +11,7 @@ import ./lodge { Guests, Lodge }
 import ./night { Night, Session }
 import ./rating { Assessment, Rating, assess }
 import ./report
-import ./sphere { Location }
+import ./sphere { Horizontal, Location }
 
 data Evening {
   latitude: F64,
@@ -54,6 +54,23 @@ fn evening(seed: Int) -> Evening {
   }
 }
 
+// The same evening, but with a cluster that may fill the eyepiece, among mesas with sheer sides.
+fn evening_among_cliffs(seed: Int) -> Evening {
+  var rng = random.new(-seed), ridges = List<Point>()
+  turn = between(edit rng, 0.0, 360.0)
+  for sector in 0..18 {
+    (foot, width) = (turn + F64(sector) * 20.0, between(edit rng, 0.1, 5.0))
+    top = between(edit rng, 30.0, 88.0)
+    for (along, altitude) in [(0.0, 5.0), (0.01, top), (width, top), (width + 0.01, 5.0)] {
+      ridges.push(Point { azimuth: (foot + along).floor_mod(360.0), altitude })
+    }
+  }
+
+  plain = evening(seed)
+  object = SkyObject { ..plain.object, kind: :cluster, size: between(edit rng, 15.0, 72.0) }
+  Evening { ..plain, ridges, object }
+}
+
 fn Evening.assess(self, percent_lit: F64, next_day_percent_lit: F64) -> Assessment {
   sun = [start, start + 24h].map(time => SunRow {
     time,
@@ -76,18 +93,40 @@ fn Evening.assess(self, percent_lit: F64, next_day_percent_lit: F64) -> Assessme
   assess(Night(site, Horizon(@ridges), SunTable(sun), MoonTable(moon), session), @object)
 }
 
-// This uses the textbook's spherical triangle and a plain search, and none of the library's code.
-fn Evening.height_above_ridge(self, second: Int) -> F64 {
+// The next three use the textbook's spherical triangles and a plain search, and none of the
+// library's code.
+fn Evening.center(self, second: Int) -> Horizontal {
   hour_angle = (40.78917 + F64(second) * 360.0 / 86_164.09 - @object.ra.degrees).to_radians()
   (latitude, dec) = (@latitude.to_radians(), @object.dec.degrees.to_radians())
   altitude = (latitude.sin() * dec.sin() + latitude.cos() * dec.cos() * hour_angle.cos()).asin()
   northward = dec.tan() * latitude.cos() - latitude.sin() * hour_angle.cos()
-  azimuth = (-hour_angle.sin()).atan2(northward).to_degrees()
+  Horizontal {
+    altitude: altitude.to_degrees(),
+    azimuth: (-hour_angle.sin()).atan2(northward).to_degrees(),
+  }
+}
 
+// Returns twelve points around the object's edge, like the hours on a clock.
+fn Evening.rim(self, second: Int) -> List<Horizontal> {
+  center = @center(second)
+  (up, radius) = (center.altitude.to_radians(), ((@object.size else 0.0) / 120.0).to_radians())
+  List.filled_by(12, hour => {
+    turn = (F64(hour) * 30.0).to_radians()
+    height = up.sin() * radius.cos() + up.cos() * radius.sin() * turn.cos()
+    aside = (turn.sin() * radius.sin() * up.cos()).atan2(radius.cos() - up.sin() * height)
+    Horizontal {
+      altitude: height.asin().to_degrees(),
+      azimuth: center.azimuth + aside.to_degrees(),
+    }
+  })
+}
+
+fn Evening.height_above_ridge(self, direction: Horizontal) -> F64 {
+  azimuth = direction.azimuth
   left = @ridges.min_by(point => clockwise(point.azimuth, azimuth)) else panic("there are ridges")
   right = @ridges.min_by(point => clockwise(azimuth, point.azimuth)) else panic("there are ridges")
   slope = (right.altitude - left.altitude) / clockwise(left.azimuth, right.azimuth)
-  altitude.to_degrees() - (left.altitude + slope * clockwise(left.azimuth, azimuth))
+  direction.altitude - (left.altitude + slope * clockwise(left.azimuth, azimuth))
 }
 
 fn clockwise(from: F64, to: F64) -> F64 { (to - from).floor_mod(360.0) }
@@ -100,7 +139,23 @@ test "a recommended object is clear of the ridges, even between the sampled minu
     if windows.size > 1 { split_nights += 1 }
     for window in windows {
       for second in window.first * 60..=window.last * 60 by 10 {
-        expect tonight.height_above_ridge(second) > 1.0
+        expect tonight.height_above_ridge(tonight.center(second)) > 1.0
+      }
+    }
+  }
+
+  expect split_nights >= 10
+}
+
+test "so is every side of a large one, beside a cliff" {
+  var split_nights = 0
+  for seed in 0..200 {
+    tonight = evening_among_cliffs(seed)
+    windows = tonight.assess(0.0, 0.0).windows
+    if windows.size > 1 { split_nights += 1 }
+    for window in windows {
+      for second in window.first * 60..=window.last * 60 by 30 {
+        expect tonight.rim(second).all(point => tonight.height_above_ridge(point) > 1.0)
       }
     }
   }

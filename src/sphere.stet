@@ -7,6 +7,9 @@ pub type Bearing = F64 where 0.0 <= it <= 360.0, "must be 0 to 360 degrees"
 // An angle above or below a plane, such as an altitude, a latitude or a declination.
 pub type Elevation = F64 where -90.0 <= it <= 90.0, "must be -90 to 90 degrees"
 
+// An angle between two directions.
+pub type Distance = F64 where 0.0 <= it <= 180.0, "must be 0 to 180 degrees"
+
 pub type Longitude = F64 where -180.0 <= it <= 180.0, "must be -180 to 180 degrees"
 
 // North and east are positive.
@@ -83,4 +86,11 @@ pub fn Horizontal.angle_to(self, other: Horizontal) -> F64 {
   cosine = sin(@altitude) * sin(other.altitude)
     + cos(@altitude) * cos(other.altitude) * cos(@azimuth - other.azimuth)
   cosine.clamp(-1.0, 1.0).acos().to_degrees()  // Rounding can take the cosine just past 1.
+}
+
+// Returns how far in azimuth a disc that's centered here reaches to each side. That grows as the
+// disc climbs, and one that covers the zenith reaches all the way around.
+pub fn Horizontal.half_width(self, radius: F64) -> Distance {
+  sine = sin(radius) / cos(@altitude)
+  if sine < 1.0 { sine.asin().to_degrees() } else { 180.0 }
 }

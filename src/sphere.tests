@@ -38,3 +38,14 @@ test "the angle between two directions may pass over the zenith" {
   east = Horizontal { altitude: 60.0, azimuth: 90.0 }
   expect east.angle_to(Horizontal { altitude: 50.0, azimuth: 270.0 }).is_near(70.0, 1e-9)
 }
+
+test "a disc spans more azimuth the higher it is" {
+  (altitude, radius, expected) = each(
+    (0.0, 2.0, 2.0),
+    (60.0, 0.5, 1.0),
+    (45.0, 30.0, 45.0),
+    (89.6, 0.5, 180.0),
+    (90.0, 0.0, 0.0),
+  )
+  expect Horizontal { altitude, azimuth: 0.0 }.half_width(radius).is_near(expected, 0.0001)
+}

@@ -38,7 +38,7 @@ pub proof fn fuller_moon_only_adds_glow(dim: Night, bright: Night, object: SkyOb
         dim.lodge.sky,
         dim.lights[minute],
         bright.lights[minute],
-        path[minute],
+        path[minute].center,
         ridge_passed(dim.horizon, path, minute),
       )
     }

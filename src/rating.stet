@@ -5,7 +5,7 @@ import ./lodge { Standard }
 import ./night { Night, Sample }
 import ./optics { Eyepiece }
 import ./runs { Run }
-import ./sieve { Limit, has_window, is_clear, sift }
+import ./sieve { Limit, has_window, is_clear, misses_nothing, sift }
 
 // From worst to best.
 pub type Rating = skip | worthwhile | showpiece
@@ -57,6 +57,15 @@ pub fn assess(night: Night, object: SkyObject) -> Assessment {
     (window.last - window.first - pace.setup_minutes) * 60
       >= Int(night.session.guests) * pace.seconds_per_guest
   }
+
+  // Every stretch that's long enough is reported, at its full length, in order and once.
+  claim misses_nothing(
+    result.windows,
+    criteria_for(night, object, result.rating),
+    samples,
+    night.minutes_needed(),
+  )
+  claim runs.are_in_order(result.windows)
 
   // The object gets the best rating for which it has a window.
   claim result.windows.is_empty() == (result.rating == :skip)

@@ -9,6 +9,13 @@ pub spec fn is_unbroken(usable: [Bool], first: Int, last: Int) -> Bool {
   0 <= first <= last < usable.size and every minute in first..=last { usable[minute] }
 }
 
+// Each run ends before the next begins, with at least a minute between them.
+pub spec fn are_in_order(runs: [Run]) -> Bool {
+  every later in 0..runs.size {
+    every earlier in 0..later { runs[earlier].last + 1 < runs[later].first }
+  }
+}
+
 // Returns every run that lasts at least this long, in order and at its full length.
 pub fn lasting(usable: [Bool], minutes: Size) -> List<Run> {
   claim every run in result {
@@ -16,18 +23,27 @@ pub fn lasting(usable: [Bool], minutes: Size) -> List<Run> {
   }
 
   claim every first in 0..usable.size {
-    if is_unbroken(usable, first, first + minutes) {
-      any run in result { run.first <= first and first + minutes <= run.last }
+    every last in first + minutes..usable.size {
+      if is_unbroken(usable, first, last) {
+        any run in result { run.first <= first and last <= run.last }
+      }
     }
   }
+
+  claim are_in_order(result)
 
   var runs = List<Run>(), first = 0
   for minute in 0..usable.size + 1 {
     invariant every i in first..minute { i < usable.size and usable[i] }
 
+    invariant every run in runs { run.last + 1 < first }
+    invariant are_in_order(runs)
+
     invariant every start in 0..first {
-      if is_unbroken(usable, start, start + minutes) {
-        any run in runs { run.first <= start and start + minutes <= run.last }
+      every end in start + minutes..usable.size {
+        if is_unbroken(usable, start, end) {
+          any run in runs { run.first <= start and end <= run.last }
+        }
       }
     }
 

@@ -31,6 +31,10 @@ pub fn sift(criteria: Criteria, track: [Sample], minutes: Size) -> Outcome {
     }
   }
 
+  claim if result is :windows(windows) {
+    misses_nothing(windows, criteria, track, minutes) and runs.are_in_order(windows)
+  }
+
   claim if result is :limited(limit) { limit.is_true_of(criteria, track, minutes) }
 
   if track.size <= minutes { return :limited(:short_session) }
@@ -90,6 +94,22 @@ pub spec fn is_clear(criteria: Criteria, track: [Sample], first: Int, last: Int)
 
 pub spec fn has_window(criteria: Criteria, track: [Sample], minutes: Int) -> Bool {
   any first in 0..track.size { is_clear(criteria, track, first, first + minutes) }
+}
+
+// Every clear stretch that's long enough lies inside one window, so none is left out or cut short.
+pub spec fn misses_nothing(
+  windows: [Run],
+  criteria: Criteria,
+  track: [Sample],
+  minutes: Size,
+) -> Bool {
+  every first in 0..track.size {
+    every last in first + minutes..track.size {
+      if is_clear(criteria, track, first, last) {
+        any window in windows { window.first <= first and last <= window.last }
+      }
+    }
+  }
 }
 
 // The conditions before the limit leave a run that's long enough, and with the limit they don't.

@@ -3,6 +3,7 @@ import ./catalog { SkyObject }
 import ./lodge { Lodge, Standard }
 import ./night { Sample }
 import ./optics { Eyepiece, Fit }
+import ./rules { Rules }
 
 // Conditions are tried in this order. The moon comes last, so that it's blamed only when nothing
 // else is in the way.
@@ -24,6 +25,13 @@ pub type Criteria {
   pub readonly object: SkyObject,
   pub readonly fit: Fit,
 }
+  claim if @fit is :fits(eyepiece) {
+    rules.is_framed(@object, @lodge.telescope, eyepiece, @standard.framing)
+  }
+
+pub spec fn Criteria.rules(self) -> Rules {
+  Rules { lodge: @lodge, standard: @standard, object: @object }
+}
 
 pub fn Criteria.new(lodge: Lodge, standard: Standard, object: SkyObject) -> Criteria {
   Criteria { lodge, standard, object, fit: lodge.telescope.fit(object, standard.framing) }
@@ -35,6 +43,9 @@ pub fn Criteria.eyepiece(self) -> Eyepiece? {
 
 pub fn Criteria.meets(self, condition: Condition, sample: Sample) -> Bool {
   claim if result and condition == :ridge { sample.direction.altitude > sample.ridge_altitude }
+
+  // A condition asks for just what the guide's thresholds do, and no more.
+  claim result == @rules().allow(condition, @fit, sample)
 
   (thresholds, altitude) = (@lodge.thresholds, sample.direction.altitude)
   match condition {
@@ -73,16 +84,22 @@ pub fn Criteria.altitude_to_clear(self, ridge_altitude: F64) -> F64 {
 }
 
 fn Criteria.shows_against(self, altitude: F64, glow: F64) -> Bool {
+  claim result == @rules().shows(@fit, altitude, glow)
+
   @is_bright_enough(altitude, glow) and @stands_out(altitude, glow)
 }
 
 fn Criteria.is_bright_enough(self, altitude: F64, glow: F64) -> Bool {
+  claim result == @rules().has_margin(@fit, altitude, glow)
+
   :fits(eyepiece) = @fit else return false
   magnitude = @object.magnitude - @lodge.telescope.gain(eyepiece) + @standard.magnitude_margin
   glow < @lodge.sky.brightest_for_star(magnitude, altitude)
 }
 
 fn Criteria.stands_out(self, altitude: F64, glow: F64) -> Bool {
+  claim result == @rules().has_contrast(altitude, glow)
+
   brightness = @object.surface_brightness() else return true
   glow <= @lodge.sky.surface_glow(brightness + @standard.min_contrast, altitude)
 }

@@ -1,6 +1,7 @@
 // The telescope, and which of its eyepieces frames an object.
 import json { Json }
 import ./catalog { Name, SkyObject }
+import ./rules { is_framed }
 
 pub type Millimeters = F64 where 1.0 <= it <= 1e6, "must be 1 to 1,000,000 mm"
 pub type FieldDegrees = F64 where 1.0 <= it <= 180.0, "must be 1 to 180 degrees"
@@ -78,6 +79,8 @@ fn Telescope.enlarges(self, object: SkyObject, eyepiece: Eyepiece, framing: Fram
 }
 
 pub fn Telescope.frames(self, object: SkyObject, eyepiece: Eyepiece, framing: Framing) -> Bool {
+  claim result == is_framed(object, self, eyepiece, framing)
+
   @holds(object, eyepiece, framing) and @resolves(object) and @enlarges(object, eyepiece, framing)
 }
 

@@ -4,8 +4,11 @@ import ./conditions { Condition, Criteria }
 import ./lodge { Standard }
 import ./night { Night, Sample }
 import ./optics { Eyepiece }
+import ./rules { Rules }
 import ./runs { Run }
 import ./sieve { Limit, has_window, is_clear, misses_nothing, sift }
+
+part lemmas/rating
 
 // From worst to best.
 pub type Rating = skip | worthwhile | showpiece
@@ -25,6 +28,8 @@ pub data Assessment {
 // Returns what the object has to meet throughout each window of this rating. A skip has fallen
 // short of being worthwhile.
 pub fn criteria_for(night: Night, object: SkyObject, rating: Rating) -> Criteria {
+  claim identical(result.rules(), rules_for(night, object, rating))
+
   thresholds = night.lodge.thresholds
   Criteria(
     night.lodge,
@@ -45,6 +50,16 @@ pub fn assess(night: Night, object: SkyObject) -> Assessment {
   // Every sampled minute of a window meets all the conditions.
   claim every window in result.windows {
     is_clear(criteria_for(night, object, result.rating), samples, window.first, window.last)
+  }
+
+  // It keeps the guide's own thresholds for the rating, through the eyepiece that's named.
+  claim (result.eyepiece is none) == (result.rating == :skip)
+  claim if result.eyepiece is some(eyepiece) {
+    every window in result.windows {
+      every minute in window.first..=window.last {
+        rules_for(night, object, result.rating).are_kept(eyepiece, samples[minute])
+      }
+    }
   }
 
   // The object is never behind a ridge, and the sun is never up, whatever the thresholds are.
@@ -80,24 +95,30 @@ pub fn assess(night: Night, object: SkyObject) -> Assessment {
   (track, minutes) = (night.track(object), night.minutes_needed())
   showpiece = criteria_for(night, object, :showpiece)
   shortfall = match sift(showpiece, track, minutes) {
-    :windows(windows) => return Assessment {
-      rating: :showpiece,
-      eyepiece: showpiece.eyepiece(),
-      windows,
+    :windows(windows) => {
+      proof clear_windows_keep_the_rules(showpiece, track, windows)
+      return Assessment { rating: :showpiece, eyepiece: showpiece.eyepiece(), windows }
     }
     :limited(limit) => limit
   }
 
   worthwhile = criteria_for(night, object, :worthwhile)
   match sift(worthwhile, track, minutes) {
-    :windows(windows) => Assessment {
-      rating: :worthwhile,
-      eyepiece: worthwhile.eyepiece(),
-      windows,
-      limit: shortfall,
+    :windows(windows) => {
+      proof clear_windows_keep_the_rules(worthwhile, track, windows)
+      Assessment { rating: :worthwhile, eyepiece: worthwhile.eyepiece(), windows, limit: shortfall }
     }
     :limited(limit) => Assessment { rating: :skip, limit }
   }
+}
+
+pub spec fn rules_for(night: Night, object: SkyObject, rating: Rating) -> Rules {
+  standard = match rating {
+    :showpiece => night.lodge.thresholds.showpiece
+    :worthwhile | :skip => night.lodge.thresholds.worthwhile
+  }
+
+  Rules { lodge: night.lodge, standard, object }
 }
 
 pub spec fn is_safe(sample: Sample) -> Bool {

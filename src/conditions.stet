@@ -25,9 +25,7 @@ pub type Criteria {
   pub readonly object: SkyObject,
   pub readonly fit: Fit,
 }
-  claim if @fit is :fits(eyepiece) {
-    rules.is_framed(@object, @lodge.telescope, eyepiece, @standard.framing)
-  }
+  claim rules.is_best_fit(@fit, @object, @lodge.telescope, @standard.framing)
 
 pub spec fn Criteria.rules(self) -> Rules {
   Rules { lodge: @lodge, standard: @standard, object: @object }

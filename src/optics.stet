@@ -1,7 +1,7 @@
 // The telescope, and which of its eyepieces frames an object.
 import json { Json }
 import ./catalog { Name, SkyObject }
-import ./rules { is_framed }
+import ./rules { is_best_fit, is_framed }
 
 pub type Millimeters = F64 where 1.0 <= it <= 1e6, "must be 1 to 1,000,000 mm"
 pub type FieldDegrees = F64 where 1.0 <= it <= 180.0, "must be 1 to 180 degrees"
@@ -48,11 +48,14 @@ pub fn Telescope.field_arcmin(self, eyepiece: Eyepiece) -> F64 {
 
 const eye_pupil_mm = 7.0
 
-// Returns how many magnitudes fainter a guest sees through the eyepiece than without it.
-pub fn Telescope.gain(self, eyepiece: Eyepiece) -> F64 {
-  // At very low power the beam is wider than the eye's pupil, and the rest is lost.
-  5.0 * min(@aperture_mm / eye_pupil_mm, @magnification(eyepiece)).log10()
+// Returns how many times wider than the eye's pupil the useful part of the aperture is. At very low
+// power the beam is wider than the pupil, and the rest is lost.
+fn Telescope.useful_width(self, eyepiece: Eyepiece) -> F64 {
+  min(@aperture_mm / eye_pupil_mm, @magnification(eyepiece))
 }
+
+// Returns how many magnitudes fainter a guest sees through the eyepiece than without it.
+pub fn Telescope.gain(self, eyepiece: Eyepiece) -> F64 { 5.0 * @useful_width(eyepiece).log10() }
 
 fn Telescope.allows(self, eyepiece: Eyepiece) -> Bool {
   @magnification(eyepiece) <= @max_magnification
@@ -93,8 +96,11 @@ pub fn Telescope.fit(self, object: SkyObject, framing: Framing) -> Fit {
     any owned in @eyepieces { identical(owned, chosen) }
   }
 
+  claim is_best_fit(result, object, self, framing)
+
   suitable = @eyepieces.filter(eyepiece => @frames(object, eyepiece, framing))
-  if suitable.min_by(eyepiece => (-@gain(eyepiece), @magnification(eyepiece))) is some(best) {
+  if suitable.min_by(eyepiece => (-@useful_width(eyepiece), @magnification(eyepiece)))
+      is some(best) {
     return :fits(best)
   }
 

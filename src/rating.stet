@@ -62,6 +62,12 @@ pub fn assess(night: Night, object: SkyObject) -> Assessment {
     }
   }
 
+  // That eyepiece is one that the lodge owns, and the best of them for the rating.
+  claim if result.eyepiece is some(eyepiece) {
+    framing = rules_for(night, object, result.rating).standard.framing
+    rules.is_best_fit(:fits(eyepiece), object, night.lodge.telescope, framing)
+  }
+
   // The object is never behind a ridge, and the sun is never up, whatever the thresholds are.
   claim every window in result.windows {
     every minute in window.first..=window.last { is_safe(samples[minute]) }

@@ -1,4 +1,4 @@
-import ./fixtures { Scene, on_equator }
+import ./fixtures { Scene, equator_lodge, on_equator }
 
 fn assess_star(risen: F64, scene: Scene = Scene {}) -> Assessment {
   assess(scene.night(), on_equator("star", risen, "1,,"))
@@ -37,6 +37,16 @@ test "a butte splits a window in two" {
 test "an eyepiece comes with each recommendation" {
   expect assess_star(each(60.0, 0.0)).eyepiece?.name == "40 mm"
   expect assess_star(-60.0).eyepiece is none
+}
+
+test "the eyepiece is the one for the rating that was earned" {
+  wanted = equator_lodge.thresholds
+  framing = optics.Framing { ..fixtures.framing, min_apparent_size_arcmin: 150.0 }
+  showpiece = Standard { ..wanted.showpiece, framing }
+  site = lodge.Lodge { ..equator_lodge, thresholds: lodge.Thresholds { ..wanted, showpiece } }
+  (risen, grade, name) = each((60.0, Rating.showpiece, "10 mm"), (0.0, Rating.worthwhile, "40 mm"))
+  assessment = assess(Scene { lodge: site }.night(), on_equator("cluster", risen, "1,2,"))
+  expect assessment.rating == grade and assessment.eyepiece?.name == name
 }
 
 test "as the moon fills, a galaxy drops from showpiece to skip" {

@@ -78,11 +78,36 @@ pub spec fn is_framed(
     }
 }
 
-pub spec fn power_of(telescope: Telescope, eyepiece: Eyepiece) -> F64 {
+// It's the lodge's, and of those that frame the object, it wastes the least light, and then has the
+// lowest power. There's a misfit only if none frames it.
+pub spec fn is_best_fit(
+  fit: Fit,
+  object: SkyObject,
+  telescope: Telescope,
+  framing: Framing,
+) -> Bool {
+  :fits(chosen) = fit else return every owned in telescope.eyepieces {
+    not is_framed(object, telescope, owned, framing)
+  }
+
+  is_framed(object, telescope, chosen, framing)
+    and (any owned in telescope.eyepieces { identical(owned, chosen) })
+    and every owned in telescope.eyepieces {
+      if is_framed(object, telescope, owned, framing) { not is_better(telescope, owned, chosen) }
+    }
+}
+
+spec fn is_better(telescope: Telescope, one: Eyepiece, other: Eyepiece) -> Bool {
+  (light, other_light) = (pupils_of_light(telescope, one), pupils_of_light(telescope, other))
+  light > other_light
+    or (light == other_light and power_of(telescope, one) < power_of(telescope, other))
+}
+
+spec fn power_of(telescope: Telescope, eyepiece: Eyepiece) -> F64 {
   telescope.focal_length_mm / eyepiece.focal_length_mm
 }
 
 // The width of the aperture whose light gets into a guest's eye, in 7 mm pupils.
-pub spec fn pupils_of_light(telescope: Telescope, eyepiece: Eyepiece) -> F64 {
+spec fn pupils_of_light(telescope: Telescope, eyepiece: Eyepiece) -> F64 {
   min(telescope.aperture_mm / 7.0, power_of(telescope, eyepiece))
 }

@@ -40,6 +40,11 @@ pub fn criteria_for(night: Night, object: SkyObject, rating: Rating) -> Criteria
 
 // Returns the criteria that the limit of a skip, or of a worthwhile object, refers to.
 pub fn criteria_missed(night: Night, object: SkyObject, rating: Rating) -> Criteria {
+  claim identical(
+    result.rules(),
+    rules_for(night, object, if rating == :skip { :worthwhile } else { :showpiece }),
+  )
+
   criteria_for(night, object, if rating == :skip { :worthwhile } else { :showpiece })
 }
 
@@ -96,6 +101,10 @@ pub fn assess(night: Night, object: SkyObject) -> Assessment {
   claim (result.limit is none) == (result.rating == :showpiece)
   claim if result.limit is some(limit) {
     limit.is_true_of(criteria_missed(night, object, result.rating), samples, night.minutes_needed())
+  }
+
+  claim if result.limit is some(:unmet(unmet)) {
+    unmet.has_true_evidence(criteria_missed(night, object, result.rating), samples)
   }
 
   (track, minutes) = (night.track(object), night.minutes_needed())

@@ -36,6 +36,7 @@ pub fn sift(criteria: Criteria, track: [Sample], minutes: Size) -> Outcome {
   }
 
   claim if result is :limited(limit) { limit.is_true_of(criteria, track, minutes) }
+  claim if result is :limited(:unmet(unmet)) { unmet.has_true_evidence(criteria, track) }
 
   if track.size <= minutes { return :limited(:short_session) }
 
@@ -50,7 +51,9 @@ pub fn sift(criteria: Criteria, track: [Sample], minutes: Size) -> Outcome {
   condition = limiting_condition(obstacles, minutes)
   proof obstacles_tell(criteria, track, obstacles, minutes, Int(condition) + 1)
   minute = highest_blocked(track, obstacles, condition)
-  longest_run = runs_past(obstacles, condition, 0).max_by(run => run.minutes())
+  longest_run = longest_past(obstacles, condition)
+  proof longest_tells(criteria, track, obstacles, longest_run, Int(condition) + 1)
+  proof blocks_tell(criteria, track, obstacles, condition)
   :limited(:unmet(Unmet { condition, longest_run, minute, sample: track[minute] }))
 }
 
@@ -76,7 +79,21 @@ fn runs_past(obstacles: [Condition?], condition: Condition, minutes: Size) -> Li
   runs.lasting(obstacles.map(obstacle => gets_past(obstacle, condition)), minutes)
 }
 
+fn longest_past(obstacles: [Condition?], condition: Condition) -> Run? {
+  claim is_longest_through(result, obstacles, Int(condition) + 1)
+
+  usable = obstacles.map(obstacle => gets_past(obstacle, condition))
+  runs.lasting(usable, 0).max_by(run => run.minutes())
+}
+
 fn highest_blocked(track: [Sample], obstacles: [Condition?], condition: Condition) -> Size {
+  claim result < track.size and obstacles[result] == condition
+  claim every minute, sample in track {
+    if obstacles[minute] == condition {
+      not (sample.direction.altitude > track[result].direction.altitude)
+    }
+  }
+
   blocked =
     List.filled_by(track.size, minute => minute).filter(minute => obstacles[minute] == condition)
   blocked.max_by(minute => track[minute].direction.altitude)
@@ -119,6 +136,35 @@ pub spec fn Limit.is_true_of(self, criteria: Criteria, track: [Sample], minutes:
     :unmet(unmet) => survives(criteria, track, minutes, Int(unmet.condition))
       and not survives(criteria, track, minutes, Int(unmet.condition) + 1)
   }
+}
+
+// The run is the longest that's left, and the example is the highest that the condition blocks.
+pub spec fn Unmet.has_true_evidence(self, criteria: Criteria, track: [Sample]) -> Bool {
+  is_longest(@longest_run, criteria, track, Int(@condition) + 1)
+    and @minute < track.size
+    and identical(@sample, track[@minute])
+    and is_blocked_by(@condition, criteria, @sample)
+    and every other in track {
+      if is_blocked_by(@condition, criteria, other) {
+        not (other.direction.altitude > @sample.direction.altitude)
+      }
+    }
+}
+
+// No longer run meets the first `count` conditions. There's none only if no minute meets them.
+spec fn is_longest(longest: Run?, criteria: Criteria, track: [Sample], count: Int) -> Bool {
+  (if longest is some(run) { run_meets(criteria, track, run.first, run.last, count) })
+    and every first in 0..track.size {
+      every last in first..track.size {
+        if run_meets(criteria, track, first, last, count) {
+          longest is some(run) and last - first <= run.last - run.first
+        }
+      }
+    }
+}
+
+spec fn is_blocked_by(condition: Condition, criteria: Criteria, sample: Sample) -> Bool {
+  meets_first(criteria, sample, Int(condition)) and not criteria.meets(condition, sample)
 }
 
 // Some run of this length meets all of the first `count` conditions.

@@ -12,6 +12,17 @@ spec fn run_gets_through(obstacles: [Condition?], first: Int, last: Int, count: 
   }
 }
 
+spec fn is_longest_through(longest: Run?, obstacles: [Condition?], count: Int) -> Bool {
+  (if longest is some(run) { run_gets_through(obstacles, run.first, run.last, count) })
+    and every first in 0..obstacles.size {
+      every last in first..obstacles.size {
+        if run_gets_through(obstacles, first, last, count) {
+          longest is some(run) and last - first <= run.last - run.first
+        }
+      }
+    }
+}
+
 // Each minute's first obstacle is enough to tell which runs survive.
 proof fn obstacles_tell(
   criteria: Criteria,
@@ -24,4 +35,32 @@ proof fn obstacles_tell(
   require every minute, sample in track { obstacles[minute] == criteria.obstacle(sample) }
 
   claim gets_through(obstacles, minutes, count) == survives(criteria, track, minutes, count)
+}
+
+proof fn longest_tells(
+  criteria: Criteria,
+  track: [Sample],
+  obstacles: [Condition?],
+  longest: Run?,
+  count: Int,
+) {
+  require obstacles.size == track.size
+  require every minute, sample in track { obstacles[minute] == criteria.obstacle(sample) }
+  require is_longest_through(longest, obstacles, count)
+
+  claim is_longest(longest, criteria, track, count)
+}
+
+proof fn blocks_tell(
+  criteria: Criteria,
+  track: [Sample],
+  obstacles: [Condition?],
+  condition: Condition,
+) {
+  require obstacles.size == track.size
+  require every minute, sample in track { obstacles[minute] == criteria.obstacle(sample) }
+
+  claim every minute, sample in track {
+    (obstacles[minute] == condition) == is_blocked_by(condition, criteria, sample)
+  }
 }

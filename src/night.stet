@@ -10,7 +10,13 @@ part lemmas/night
 
 pub data Session { start: Moment, end: Moment, guests: Guests } where start <= end
 
-pub fn Session.minutes(self) -> Size { (@end - @start).ms() / 60_000 }
+pub fn Session.minutes(self) -> Size {
+  // The last sample is in the session's last minute, so no window runs past its end.
+  claim @time_of(result) <= @end and @end - @time_of(result) < 1m
+
+  (@end - @start).ms() / 60_000
+}
+
 pub fn Session.time_of(self, minute: Int) -> Moment { @start + 1m * minute }
 
 pub data SunAndMoon { sun_altitude: F64, moon: Moon }
@@ -45,7 +51,13 @@ pub fn Night.new(
 }
 
 // Returns how long the whole group takes to see one object.
-pub fn Night.minutes_needed(self) -> Size { @lodge.pace.minutes_for(@session.guests) }
+pub fn Night.minutes_needed(self) -> Size {
+  // It's never a minute more than they need, which would cost an object its window.
+  claim (result - 1 - @lodge.pace.setup_minutes) * 60
+    < Int(@session.guests) * @lodge.pace.seconds_per_guest
+
+  @lodge.pace.minutes_for(@session.guests)
+}
 
 // Where an object is at one minute, and what the sky is like around it.
 pub data Sample {

@@ -107,6 +107,15 @@ pub fn assess(night: Night, object: SkyObject) -> Assessment {
     unmet.has_true_evidence(criteria_missed(night, object, result.rating), samples)
   }
 
+  // The moon is never blamed for an object that would fall short anyway.
+  claim if result.limit is some(limit) and limit.blames_the_moon() {
+    sieve.has_window_but_for_the_moon(
+      criteria_missed(night, object, result.rating),
+      samples,
+      night.minutes_needed(),
+    )
+  }
+
   (track, minutes) = (night.track(object), night.minutes_needed())
   showpiece = criteria_for(night, object, :showpiece)
   shortfall = match sift(showpiece, track, minutes) {

@@ -37,6 +37,9 @@ pub fn sift(criteria: Criteria, track: [Sample], minutes: Size) -> Outcome {
 
   claim if result is :limited(limit) { limit.is_true_of(criteria, track, minutes) }
   claim if result is :limited(:unmet(unmet)) { unmet.has_true_evidence(criteria, track) }
+  claim if result is :limited(limit) and limit.blames_the_moon() {
+    has_window_but_for_the_moon(criteria, track, minutes)
+  }
 
   if track.size <= minutes { return :limited(:short_session) }
 
@@ -135,6 +138,26 @@ pub spec fn Limit.is_true_of(self, criteria: Criteria, track: [Sample], minutes:
     :short_session => track.size <= minutes
     :unmet(unmet) => survives(criteria, track, minutes, Int(unmet.condition))
       and not survives(criteria, track, minutes, Int(unmet.condition) + 1)
+  }
+}
+
+pub spec fn Limit.blames_the_moon(self) -> Bool {
+  self is :unmet(unmet) and unmet.condition is :moonlight | :moon_distance
+}
+
+// This doesn't go by the order of the conditions, so it stops anyone from moving the moon's
+// forward.
+pub spec fn has_window_but_for_the_moon(
+  criteria: Criteria,
+  track: [Sample],
+  minutes: Size,
+) -> Bool {
+  any first in 0..track.size - minutes {
+    every minute in first..=first + minutes {
+      every condition: Condition {
+        condition is :moonlight | :moon_distance or criteria.meets(condition, track[minute])
+      }
+    }
   }
 }
 

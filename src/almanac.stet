@@ -3,7 +3,9 @@
 import csv
 import ./angles { Declination, RightAscension }
 import ./sheets
-import ./sphere { Equatorial, Horizontal, Location, interpolate }
+import ./sphere { Equatorial, Horizontal, Location }
+
+part lemmas/almanac
 
 // Across a longer gap than this, a straight path is too far from the real one.
 pub table Body | longest_gap_days: Int {
@@ -30,10 +32,20 @@ pub data MoonRow { time: Moment, ra: RightAscension, dec: Declination, percent_l
 SunRow is csv.Csv
 MoonRow is csv.Csv
 
-// The rows are sorted by time, and no time is repeated.
 pub type SunTable { rows: List<Row> }
+  claim are_in_order(@rows)
+
 pub type MoonTable { rows: List<Row> }
+  claim are_in_order(@rows)
+
 data Row { time: Moment, position: Equatorial, percent_lit: Percent }
+
+// The rows are sorted by time, and no time is repeated.
+spec fn are_in_order(rows: [Row]) -> Bool {
+  every later in 0..rows.size {
+    every earlier in 0..later { rows[earlier].time < rows[later].time }
+  }
+}
 
 pub data Moon { direction: Horizontal, percent_lit: Percent }
 
@@ -60,6 +72,8 @@ pub fn SunTable.altitude(self, location: Location, at: Moment) -> F64 {
 const mean_moon_parallax = 0.95
 
 pub fn MoonTable.seen_from(self, location: Location, at: Moment) -> Moon {
+  claim never panics
+
   row = row_at(@rows, :moon, at)
   geocentric = row.direction(location)
   altitude = geocentric.altitude - mean_moon_parallax * sphere.cos(geocentric.altitude)
@@ -80,6 +94,8 @@ fn Row.direction(self, location: Location) -> Horizontal {
 }
 
 fn in_order(take rows: List<Row>) -> List<Row> {
+  claim if succeeds { are_in_order(result) and is_permutation(result, old rows) }
+
   rows.sort_by(row => row.time)
   for i in 1..rows.size {
     if rows[i].time == rows[i - 1].time { fail BadTable.repeated_time(rows[i].time) }
@@ -101,6 +117,14 @@ fn row_at(rows: [Row], body: Body, time: Moment) -> Row {
   Row {
     time,
     position: before.position.toward(after.position, share),
-    percent_lit: interpolate(before.percent_lit, after.percent_lit, share),
+    percent_lit: blend(before.percent_lit, after.percent_lit, share),
   }
+}
+
+type Share = F64 where 0.0 <= it <= 1.0
+
+// This only adds and multiplies positive numbers, so not even rounding can turn a fuller row into a
+// dimmer moon. `sphere.interpolate` subtracts, and could.
+fn blend(from: Percent, to: Percent, share: Share) -> Percent {
+  min(from * (1.0 - share) + to * share, 100.0)
 }

@@ -16,6 +16,15 @@ test "the moon is interpolated between unsorted rows, and lowered by parallax" {
   expect not is_moon_up(moon.direction)
 }
 
+test "rounding doesn't make a fuller row into a dimmer moon" {
+  moons = ["0.1", "0.10000000000000002"].map(lit => {
+    moon = parse_moon(moon_rows.replace(",40", ",{lit}").replace(",50", ",0.5"))
+    moon.seen_from(north_pole, moment("2000-01-01T12:00:00Z")).percent_lit
+  })
+
+  expect moons[0] <= moons[1]
+}
+
 test "a row covers its own time, even at the end of the table" {
   moon = parse_moon(moon_rows).seen_from(north_pole, moment("2000-01-05T00:00:00Z"))
   expect moon.percent_lit == 80.0 and is_moon_up(moon.direction)

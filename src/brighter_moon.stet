@@ -1,10 +1,43 @@
 // The proof that a brighter moon never improves a rating. Nothing here runs.
+import ./almanac { MoonRow, MoonTable, SunTable }
 import ./catalog { SkyObject }
 import ./conditions { Condition, Criteria }
-import ./light { Glow, Sky }
-import ./night { Night, Sample, SunAndMoon }
+import ./horizon { Horizon }
+import ./lodge { Lodge }
+import ./night { Night, Sample, Session }
 import ./rating { assess, criteria_for }
 import ./sieve { has_window, meets_all }
+
+// This starts from the rows of the guide's moon table, in any order.
+pub proof fn brighter_table_never_improves_a_rating(
+  lodge: Lodge,
+  horizon: Horizon,
+  sun: SunTable,
+  dim: [MoonRow],
+  bright: [MoonRow],
+  session: Session,
+  object: SkyObject,
+) {
+  require almanac.only_has_a_fuller_moon(bright, dim)
+
+  claim if MoonTable(dim) returns dim_table
+      and MoonTable(bright) returns bright_table
+      and Night(lodge, horizon, sun, dim_table, session) returns dim_night
+      and Night(lodge, horizon, sun, bright_table, session) returns bright_night
+      and assess(dim_night, object) returns in_dim
+      and assess(bright_night, object) returns in_bright {
+    Int(in_bright.rating) <= Int(in_dim.rating)
+  }
+
+  if MoonTable(dim) returns dim_table
+      and MoonTable(bright) returns bright_table
+      and Night(lodge, horizon, sun, dim_table, session) returns dim_night
+      and Night(lodge, horizon, sun, bright_table, session) returns bright_night {
+    almanac.fuller_rows_make_a_fuller_table(dim, bright)
+    night.fuller_table_makes_a_fuller_night(lodge, horizon, sun, dim_table, bright_table, session)
+    brighter_moon_never_improves_a_rating(dim_night, bright_night, object)
+  }
+}
 
 pub proof fn brighter_moon_never_improves_a_rating(dim: Night, bright: Night, object: SkyObject) {
   require bright.only_has_a_fuller_moon_than(dim)

@@ -38,8 +38,29 @@ pub fn Night.new(
   moon: MoonTable,
   session: Session,
 ) -> Night {
+  claim if succeeds {
+    identical(result.lodge, old lodge)
+      and identical(result.horizon, old horizon)
+      and result.session == session
+  }
+
+  claim if succeeds {
+    every minute, lit in result.lights {
+      sun.altitude((old lodge).location, session.time_of(minute)) returns sun_altitude
+        and moon.seen_from((old lodge).location, session.time_of(minute)) returns seen
+        and identical(lit, SunAndMoon { sun_altitude, moon: seen })
+    }
+  }
+
   var lights = List<SunAndMoon>()
   for minute in 0..session.minutes() + 1 {
+    invariant lights.size == minute
+    invariant every done, lit in lights {
+      sun.altitude(lodge.location, session.time_of(done)) returns sun_altitude
+        and moon.seen_from(lodge.location, session.time_of(done)) returns seen
+        and identical(lit, SunAndMoon { sun_altitude, moon: seen })
+    }
+
     time = session.time_of(minute)
     lights.push(SunAndMoon {
       sun_altitude: sun.altitude(lodge.location, time),

@@ -13,13 +13,36 @@ pub spec fn Night.only_has_a_fuller_moon_than(self, other: Night) -> Bool {
 }
 
 spec fn SunAndMoon.only_has_a_fuller_moon_than(self, other: SunAndMoon) -> Bool {
-  identical(@sun_altitude, other.sun_altitude)
-    and identical(@moon.direction, other.moon.direction)
-    and @moon.percent_lit >= other.moon.percent_lit
+  identical(@sun_altitude, other.sun_altitude) and @moon.is_only_fuller_than(other.moon)
 }
 
 pub spec fn Sample.only_has_more_moonlight_than(self, other: Sample) -> Bool {
   identical(self, Sample { ..other, moon_glow: @moon_glow }) and @moon_glow >= other.moon_glow
+}
+
+pub proof fn fuller_table_makes_a_fuller_night(
+  lodge: Lodge,
+  horizon: Horizon,
+  sun: SunTable,
+  dim: MoonTable,
+  bright: MoonTable,
+  session: Session,
+) {
+  require bright.is_only_fuller_than(dim)
+
+  claim if Night(lodge, horizon, sun, dim, session) returns less
+      and Night(lodge, horizon, sun, bright, session) returns more {
+    more.only_has_a_fuller_moon_than(less)
+  }
+
+  if Night(lodge, horizon, sun, dim, session) returns less
+      and Night(lodge, horizon, sun, bright, session) returns more {
+    prove every minute in 0..less.lights.size {
+      more.lights[minute].only_has_a_fuller_moon_than(less.lights[minute])
+    } by {
+      almanac.fuller_table_gives_a_fuller_moon(dim, bright, lodge.location, session.time_of(minute))
+    }
+  }
 }
 
 pub proof fn fuller_moon_only_adds_glow(dim: Night, bright: Night, object: SkyObject) {

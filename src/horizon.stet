@@ -3,12 +3,23 @@ import csv
 import ./sheets
 import ./sphere { Bearing, Distance, Elevation, interpolate }
 
+part lemmas/horizon
+
 pub data Point { azimuth: Bearing, altitude: Elevation }
 Point is csv.Csv
 
 // The points are sorted, each at its own azimuth. The last one is repeated a turn earlier and the
 // first a turn later, so that every azimuth from 0 to 360 lies between two of them.
-pub type Horizon { corners: List<sphere.Horizontal> }
+pub type Horizon { corners: List<Corner> }
+  claim @corners.size >= 2
+    and @corners[0].azimuth < 0.0
+    and @corners[@corners.size - 1].azimuth >= 360.0
+  claim every later in 0..@corners.size {
+    every earlier in 0..later { @corners[earlier].azimuth < @corners[later].azimuth }
+  }
+
+type Unwound = F64 where -360.0 <= it <= 720.0
+data Corner { azimuth: Unwound, altitude: Elevation }
 
 pub type BadOutline = no_points | two_heights(azimuth: F64)
 
@@ -25,7 +36,10 @@ BadOutline is Shown {
 // Takes the points in any order.
 pub fn Horizon.new(points: [Point]) -> Horizon {
   var corners = points.map(point => {
-    sphere.Horizontal { azimuth: point.azimuth.floor_mod(360.0), altitude: point.altitude }
+    Corner {
+      azimuth: if point.azimuth == 360.0 { 0.0 } else { point.azimuth },
+      altitude: point.altitude,
+    }
   })
 
   corners.sort_by(corner => corner.azimuth)
@@ -39,8 +53,10 @@ pub fn Horizon.new(points: [Point]) -> Horizon {
 
   if corners.is_empty() { fail BadOutline.no_points }
   (first, last) = (corners[0], corners[corners.size - 1])
-  corners.insert(0, sphere.Horizontal { ..last, azimuth: last.azimuth - 360.0 })
-  corners.push(sphere.Horizontal { ..first, azimuth: first.azimuth + 360.0 })
+  prove every corner in corners { 0.0 <= corner.azimuth < 360.0 }
+  prove first.azimuth + 360.0 >= 360.0 and last.azimuth - 360.0 < 0.0
+  corners.insert(0, Corner { ..last, azimuth: last.azimuth - 360.0 })
+  corners.push(Corner { ..first, azimuth: first.azimuth + 360.0 })
   Horizon { corners }
 }
 
@@ -49,19 +65,38 @@ pub fn parse(text: Str) -> Horizon { Horizon.new(sheets.read_rows<Point>(text)) 
 
 // Returns the index of the corner that ends the stretch of outline at this azimuth.
 fn Horizon.corner_after(self, azimuth: Bearing) -> Int {
+  claim 1 <= result < @corners.size
+  claim @corners[result - 1].azimuth < azimuth <= @corners[result].azimuth
+
   1 + @corners[1..].partition_point(corner => corner.azimuth < azimuth)
 }
 
 pub fn Horizon.altitude_at(self, azimuth: Bearing) -> F64 {
+  claim never panics
+  claim not result.is_nan()
+
   after = @corner_after(azimuth)
-  (left, right) = (@corners[after - 1], @corners[after])
+  proof slope_keeps_its_direction(@corners[after - 1], @corners[after], azimuth, azimuth)
+  on_slope(@corners[after - 1], @corners[after], azimuth)
+}
+
+fn on_slope(left: Corner, right: Corner, azimuth: F64) -> F64 {
   share = (azimuth - left.azimuth) / (right.azimuth - left.azimuth)
-  interpolate(left.altitude, right.altitude, share)
+
+  // Rounding could take the slope just past its top.
+  min(interpolate(left.altitude, right.altitude, share), max(left.altitude, right.altitude))
 }
 
 // Returns the outline's greatest altitude on the shorter way between two azimuths, and for `reach`
 // degrees beyond each.
 pub fn Horizon.highest_between(self, a: Bearing, b: Bearing, reach: Distance = 0.0) -> F64 {
+  claim not result.is_nan()
+  claim every azimuth: Bearing {
+    if is_within(azimuth, a, reach) or is_within(azimuth, b, reach) {
+      @altitude_at(azimuth) <= result
+    }
+  }
+
   (low, high) = (min(a, b), max(a, b))
   if high - low <= 180.0 { return @highest_around(low, high, reach) }
   max(@highest_around(high, 360.0, reach), @highest_around(0.0, low, reach))
@@ -69,7 +104,26 @@ pub fn Horizon.highest_between(self, a: Bearing, b: Bearing, reach: Distance = 0
 
 // What reaches past north carries on at the other end of the outline.
 fn Horizon.highest_around(self, low: Bearing, high: Bearing, reach: Distance) -> F64 {
+  require low <= high
+
+  claim not result.is_nan()
+  claim every azimuth: Bearing {
+    if is_within(azimuth, low, reach) or is_within(azimuth, high, reach) {
+      @altitude_at(azimuth) <= result
+    }
+  }
+
   (from, to) = (low - reach, high + reach)
+  prove from <= high - reach and low + reach <= to
+  prove from + 360.0 <= high - reach + 360.0 and low + reach - 360.0 <= to - 360.0
+  prove every azimuth: Bearing {
+    if is_within(azimuth, low, reach) or is_within(azimuth, high, reach) {
+      max(from, 0.0) <= azimuth <= min(to, 360.0)
+        or (from <= 0.0 and azimuth >= from + 360.0)
+        or (to >= 360.0 and azimuth <= to - 360.0)
+    }
+  }
+
   var highest = @highest_clockwise(max(from, 0.0), min(to, 360.0))
   if from <= 0.0 {
     highest = max(highest, @highest_clockwise(from + 360.0, 360.0))
@@ -80,10 +134,40 @@ fn Horizon.highest_around(self, low: Bearing, high: Bearing, reach: Distance) ->
 }
 
 fn Horizon.highest_clockwise(self, low: Bearing, high: Bearing) -> F64 {
+  require low <= high
+
+  claim every azimuth: Bearing {
+    if low <= azimuth <= high { @altitude_at(azimuth) <= result }
+  }
+
+  claim not result.is_nan()
+
   var highest = max(@altitude_at(low), @altitude_at(high))
-  for corner in @corners[@corner_after(low)..@corner_after(high)] {
-    highest = max(highest, corner.altitude)
+  (from, to) = (@corner_after(low), @corner_after(high))
+  for i in from..to {
+    invariant @altitude_at(low) <= highest and @altitude_at(high) <= highest
+    invariant every done in from..i { @corners[done].altitude <= highest }
+
+    highest = max(highest, @corners[i].altitude)
+  }
+
+  prove every corner in @corners {
+    if low <= corner.azimuth < high { corner.altitude <= highest }
+  }
+
+  prove every azimuth: Bearing {
+    if low <= azimuth <= high { @altitude_at(azimuth) <= highest }
+  } by {
+    ends_or_corners_are_highest(self, low, azimuth, high, highest)
   }
 
   highest
+}
+
+// The azimuth is no further from the center than `reach`, on either side of north.
+pub spec fn is_within(azimuth: Bearing, center: F64, reach: Distance) -> Bool {
+  (from, to) = (center - reach, center + reach)
+  from <= azimuth <= to
+    or (from <= 0.0 and azimuth >= from + 360.0)
+    or (to >= 360.0 and azimuth <= to - 360.0)
 }

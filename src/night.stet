@@ -4,7 +4,7 @@ import ./catalog { SkyObject }
 import ./horizon { Horizon }
 import ./light { Glow, Sky }
 import ./lodge { Guests, Lodge }
-import ./sphere { Distance, Equatorial, Horizontal, Location }
+import ./sphere { Bearing, Distance, Equatorial, Horizontal, Location }
 
 part lemmas/night
 
@@ -95,6 +95,22 @@ pub data Sample {
 pub fn Sample.moonless_glow(self) -> F64 { @night_glow + @twilight_glow }
 pub fn Sample.total_glow(self) -> F64 { @moonless_glow() + @moon_glow }
 
+// Some part of the object is at this azimuth.
+pub spec fn Sample.spans(self, azimuth: Bearing, object: SkyObject) -> Bool {
+  horizon.is_within(
+    azimuth,
+    @direction.azimuth,
+    @direction.half_width((object.size else 0.0) / 120.0),
+  )
+}
+
+// Nothing on the outline under any part of the object is higher than this sample's ridge.
+pub spec fn Sample.has_highest_ridge(self, outline: Horizon, object: SkyObject) -> Bool {
+  every azimuth: Bearing {
+    if @spans(azimuth, object) { outline.altitude_at(azimuth) <= @ridge_altitude }
+  }
+}
+
 // Returns a sample for each minute of the session.
 pub fn Night.track(self, object: SkyObject) -> List<Sample> {
   spec places = path_of(object, @lodge.location, @session)
@@ -111,6 +127,8 @@ pub fn Night.track(self, object: SkyObject) -> List<Sample> {
     )
   }
 
+  claim every sample in result { sample.has_highest_ridge(@horizon, object) }
+
   path = path_of(object, @lodge.location, @session)
   List.filled_by(@lights.size, minute => {
     Sample(@lodge.sky, @lights[minute], path[minute].center, ridge_passed(@horizon, path, minute))
@@ -121,6 +139,10 @@ pub fn Night.track(self, object: SkyObject) -> List<Sample> {
 data Place { center: Horizontal, half_width: Distance }
 
 fn path_of(object: SkyObject, location: Location, session: Session) -> List<Place> {
+  claim every place in result {
+    identical(place.half_width, place.center.half_width((object.size else 0.0) / 120.0))
+  }
+
   position =
     Equatorial { ra: object.ra.degrees, dec: object.dec.degrees }.precessed_to(session.start)
   List.filled_by(session.minutes() + 1, minute => {
@@ -132,13 +154,29 @@ fn path_of(object: SkyObject, location: Location, session: Session) -> List<Plac
 // Looking along the path catches a spire so narrow that the object crosses it between two samples,
 // and looking to each side catches a cliff that hides only its edge.
 fn ridge_passed(ridges: Horizon, path: [Place], minute: Int) -> F64 {
+  claim every azimuth: Bearing {
+    if horizon.is_within(azimuth, path[minute].center.azimuth, path[minute].half_width) {
+      ridges.altitude_at(azimuth) <= result
+    }
+  }
+
   (before, here, after) =
     (path[max(minute - 1, 0)], path[minute], path[min(minute + 1, path.size - 1)])
   max(ridge_between(ridges, before, here), ridge_between(ridges, here, after))
 }
 
 fn ridge_between(ridges: Horizon, a: Place, b: Place) -> F64 {
-  ridges.highest_between(a.center.azimuth, b.center.azimuth, max(a.half_width, b.half_width))
+  claim not result.is_nan()
+  claim every azimuth: Bearing {
+    if horizon.is_within(azimuth, a.center.azimuth, a.half_width) {
+      ridges.altitude_at(azimuth) <= result
+    }
+  }
+
+  reach = max(a.half_width, b.half_width)
+  highest = ridges.highest_between(a.center.azimuth, b.center.azimuth, reach)
+  proof horizon.more_reach_covers_more(a.center.azimuth, a.half_width, reach)
+  highest
 }
 
 fn Sample.new(sky: Sky, lights: SunAndMoon, direction: Horizontal, ridge_altitude: F64) -> Sample {

@@ -1,12 +1,14 @@
 // Rates an object for a night. This is the library's main entry point.
 import ./catalog { SkyObject }
 import ./conditions { Condition, Criteria }
+import ./horizon { Horizon }
 import ./lodge { Standard }
 import ./night { Night, Sample }
 import ./optics { Eyepiece }
 import ./rules { Rules }
 import ./runs { Run }
 import ./sieve { Limit, has_window, is_clear, misses_nothing, sift }
+import ./sphere { Bearing }
 
 part lemmas/rating
 
@@ -78,6 +80,13 @@ pub fn assess(night: Night, object: SkyObject) -> Assessment {
     every minute in window.first..=window.last { is_safe(samples[minute]) }
   }
 
+  // Its lowest point clears the guide's outline at every azimuth that it spans.
+  claim every window in result.windows {
+    every minute in window.first..=window.last {
+      is_in_the_open(samples[minute], night.horizon, rules_for(night, object, result.rating))
+    }
+  }
+
   // There's time to set up, and then for every guest's turn.
   claim every window in result.windows {
     (window.last - window.first - pace.setup_minutes) * 60
@@ -121,6 +130,7 @@ pub fn assess(night: Night, object: SkyObject) -> Assessment {
   shortfall = match sift(showpiece, track, minutes) {
     :windows(windows) => {
       proof clear_windows_keep_the_rules(showpiece, track, windows)
+      proof clear_windows_are_in_the_open(showpiece, night.horizon, track, windows)
       return Assessment { rating: :showpiece, eyepiece: showpiece.eyepiece(), windows }
     }
     :limited(limit) => limit
@@ -130,6 +140,7 @@ pub fn assess(night: Night, object: SkyObject) -> Assessment {
   match sift(worthwhile, track, minutes) {
     :windows(windows) => {
       proof clear_windows_keep_the_rules(worthwhile, track, windows)
+      proof clear_windows_are_in_the_open(worthwhile, night.horizon, track, windows)
       Assessment { rating: :worthwhile, eyepiece: worthwhile.eyepiece(), windows, limit: shortfall }
     }
     :limited(limit) => Assessment { rating: :skip, limit }
@@ -149,6 +160,15 @@ pub spec fn is_safe(sample: Sample) -> Bool {
   sample.direction.altitude > sample.ridge_altitude
     and sample.direction.altitude > 0.0
     and sample.sun_altitude <= -1.0
+}
+
+pub spec fn is_in_the_open(sample: Sample, outline: Horizon, rules: Rules) -> Bool {
+  opaque
+  every azimuth: Bearing {
+    if sample.spans(azimuth, rules.object) {
+      rules.clears(sample.direction.altitude, outline.altitude_at(azimuth))
+    }
+  }
 }
 
 pub spec fn earned(night: Night, object: SkyObject, track: [Sample]) -> Rating {

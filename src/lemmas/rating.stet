@@ -32,3 +32,54 @@ proof fn clear_minute_keeps_the_rules(criteria: Criteria, sample: Sample) {
   prove criteria.meets(:horizon, sample) and criteria.meets(:ridge, sample)
   prove criteria.meets(:eyepiece, sample) and criteria.meets(:twilight, sample)
 }
+
+proof fn clear_windows_are_in_the_open(
+  criteria: Criteria,
+  outline: Horizon,
+  track: [Sample],
+  windows: [Run],
+) {
+  require every window in windows { is_clear(criteria, track, window.first, window.last) }
+  require every sample in track { sample.has_highest_ridge(outline, criteria.object) }
+
+  claim every window in windows {
+    every minute in window.first..=window.last {
+      is_in_the_open(track[minute], outline, criteria.rules())
+    }
+  }
+
+  prove every sample in track {
+    if sieve.meets_all(criteria, sample) { is_in_the_open(sample, outline, criteria.rules()) }
+  } by {
+    clear_minute_is_in_the_open(criteria, outline, sample)
+  }
+}
+
+proof fn clear_minute_is_in_the_open(criteria: Criteria, outline: Horizon, sample: Sample) {
+  require criteria.meets(:ridge, sample), sample.has_highest_ridge(outline, criteria.object)
+
+  claim is_in_the_open(sample, outline, criteria.rules())
+
+  prove every azimuth: Bearing {
+    if sample.spans(azimuth, criteria.object) {
+      criteria.rules().clears(sample.direction.altitude, outline.altitude_at(azimuth))
+    }
+  } by {
+    lower_ridge_is_cleared(
+      criteria.rules(),
+      sample.direction.altitude,
+      outline.altitude_at(azimuth),
+      sample.ridge_altitude,
+    )
+  }
+}
+
+proof fn lower_ridge_is_cleared(rules: Rules, altitude: F64, lower: F64, higher: F64) {
+  require lower <= higher, rules.clears(altitude, higher)
+
+  claim rules.clears(altitude, lower)
+
+  clearance = rules.lodge.thresholds.ridge_clearance
+  prove lower + clearance <= higher + clearance
+  prove 0.0 <= (rules.object.size else 0.0) / 120.0 <= 90.0
+}

@@ -1,4 +1,5 @@
 // Values that several test files share.
+import random
 import time
 import ./catalog { SkyObject }
 import ./light { Sky }
@@ -6,7 +7,7 @@ import ./lodge { Guests, Lodge, Pace, Standard, Thresholds }
 import ./sphere { Location }
 import ./almanac { MoonRow, MoonTable, Percent, SunRow, SunTable }
 import ./angles { Declination, RightAscension }
-import ./horizon
+import ./horizon { Point }
 import ./night { Night, Session }
 import ./optics { Eyepiece, Framing, Telescope }
 
@@ -91,4 +92,18 @@ pub fn Scene.night(self) -> Night {
     MoonTable(moon),
     session,
   )
+}
+
+pub fn between(edit rng: random.Rng, low: F64, high: F64) -> F64 {
+  low + rng.float() * (high - low)
+}
+
+pub fn clockwise(from: F64, to: F64) -> F64 { (to - from).floor_mod(360.0) }
+
+// Finds the outline's height by a plain search, with none of the library's code.
+pub fn ridge_height(ridges: [Point], azimuth: F64) -> F64 {
+  left = ridges.min_by(point => clockwise(point.azimuth, azimuth)) else panic("there are ridges")
+  right = ridges.min_by(point => clockwise(azimuth, point.azimuth)) else panic("there are ridges")
+  slope = (right.altitude - left.altitude) / clockwise(left.azimuth, right.azimuth)
+  left.altitude + slope * clockwise(left.azimuth, azimuth)
 }

@@ -5,7 +5,7 @@ import zone
 import ./almanac { MoonRow, MoonTable, SunRow, SunTable }
 import ./angles { Declination, RightAscension }
 import ./catalog { SkyObject }
-import ./fixtures { Scene, equator_lodge, risen_by, start }
+import ./fixtures { Scene, between, equator_lodge, ridge_height, risen_by, start }
 import ./horizon { Horizon, Point }
 import ./lodge { Guests, Lodge }
 import ./night { Night, Session }
@@ -22,8 +22,6 @@ data Evening {
   moon_dec: F64,
   object: SkyObject,
 }
-
-fn between(edit rng: random.Rng, low: F64, high: F64) -> F64 { low + rng.float() * (high - low) }
 
 // The ridges are low hills, with spires that an object crosses in about a minute.
 fn evening(seed: Int) -> Evening {
@@ -93,8 +91,7 @@ fn Evening.assess(self, percent_lit: F64, next_day_percent_lit: F64) -> Assessme
   assess(Night(site, Horizon(@ridges), SunTable(sun), MoonTable(moon), session), @object)
 }
 
-// The next three use the textbook's spherical triangles and a plain search, and none of the
-// library's code.
+// The next three use the textbook's spherical triangles, and none of the library's code.
 fn Evening.center(self, second: Int) -> Horizontal {
   hour_angle = (40.78917 + F64(second) * 360.0 / 86_164.09 - @object.ra.degrees).to_radians()
   (latitude, dec) = (@latitude.to_radians(), @object.dec.degrees.to_radians())
@@ -122,14 +119,8 @@ fn Evening.rim(self, second: Int) -> List<Horizontal> {
 }
 
 fn Evening.height_above_ridge(self, direction: Horizontal) -> F64 {
-  azimuth = direction.azimuth
-  left = @ridges.min_by(point => clockwise(point.azimuth, azimuth)) else panic("there are ridges")
-  right = @ridges.min_by(point => clockwise(azimuth, point.azimuth)) else panic("there are ridges")
-  slope = (right.altitude - left.altitude) / clockwise(left.azimuth, right.azimuth)
-  direction.altitude - (left.altitude + slope * clockwise(left.azimuth, azimuth))
+  direction.altitude - ridge_height(@ridges, direction.azimuth)
 }
-
-fn clockwise(from: F64, to: F64) -> F64 { (to - from).floor_mod(360.0) }
 
 test "a recommended object is clear of the ridges, even between the sampled minutes" {
   var split_nights = 0

@@ -36,6 +36,26 @@ test "a time before the table, in a long gap or after it is refused" {
   expect SunTable.new([]).altitude(north_pole, at) fails BadTable.not_covered(:sun, _)
 }
 
+test "rows may be just as far apart as README.md says, and no more" {
+  (first, origin) = (moment("2000-01-01T00:00:00Z"), RightAscension { degrees: 0.0 })
+  (dec, extra) = (Declination { degrees: 0.0 }, each(0s, 1s))
+  sun = SunTable([first, first + 240h + extra].map(time => SunRow { time, ra: origin, dec }))
+  moon = MoonTable([first, first + 48h + extra].map(time => MoonRow {
+    time,
+    ra: origin,
+    dec,
+    percent_lit: 50.0,
+  }))
+
+  if extra == 0s {
+    expect sun.altitude(north_pole, first + 1h).is_near(0.0, 0.001)
+    expect moon.seen_from(north_pole, first + 12h).percent_lit == 50.0
+  } else {
+    expect sun.altitude(north_pole, first + 1h) fails BadTable.not_covered(:sun, _)
+    expect moon.seen_from(north_pole, first + 12h) fails BadTable.not_covered(:moon, _)
+  }
+}
+
 test "two rows for one time are refused, however it's written" {
   expect parse_moon(moon_rows + "\n2000-01-01T17:00:00-07:00,1h,0,50") fails BadTable.repeated_time(
     _

@@ -16,6 +16,21 @@ test "moonlight is strongest near the moon, and weakest at a right angle to it" 
   expect (full * dimmed(0.783)).is_near(expected, expected * 0.005)
 }
 
+// The figures above are for one site and one moon. This is the paper's formula, as it's printed.
+test "moonlight follows the paper for any air, and from near the moon to across the sky" {
+  (extinction, moon, target) = (each(0.1, 0.5), each(3.0, 50.0, 90.0), each(10.0, 55.0, 160.0))
+  angle = (target - moon).abs()
+  airmasses = [moon, target].map(along => (1.0 - 0.96 * sin(90.0 - along).powi(2)).pow(-0.5))
+  scattering = 229_087.0 * (1.06 + cos(angle).powi(2)) + F64(10.0).pow(6.15 - angle / 40.0)
+  expected = scattering * F64(10.0).pow(-0.4 * 3.84)
+    * F64(10.0).pow(-0.4 * extinction * airmasses[0])
+    * (1.0 - F64(10.0).pow(-0.4 * extinction * airmasses[1]))
+
+  glow =
+    Sky { ..mauna_kea, extinction }.full_moon_glow(along_meridian(target), along_meridian(moon))
+  expect glow.is_near(expected, expected * 1e-5)
+}
+
 test "the phase curve is within a quarter of a magnitude of the published one" {
   phase_angle = F64(each(0..=135))
   published = 0.026 * phase_angle + 4e-9 * phase_angle.powi(4)
@@ -37,6 +52,11 @@ test "the night sky is as dark as measured overhead, and brighter lower down" {
 test "twilight outshines the night sky at 12 degrees down, and is gone at 18" {
   expect mauna_kea.twilight_glow(90.0, -12.0) > 4.0 * mauna_kea.night_glow(90.0)
   expect mauna_kea.twilight_glow(90.0, -18.0) < 0.02 * mauna_kea.night_glow(90.0)
+}
+
+test "twilight is brighter the higher the sun is, until it's day" {
+  (sun_altitude, expected) = each((-6.0, 13.5), (-1.0, 8.25), (30.0, 4.0))
+  expect magnitudes_of(mauna_kea.twilight_glow(90.0, sun_altitude)).is_near(expected, 1e-9)
 }
 
 test "the naked eye reaches magnitude 6 in a rural sky and 4 in a city" {

@@ -18,6 +18,20 @@ test "a setting that's misspelled, impossible or out of order is refused" {
   expect parse(text.replace(good, bad)) fails json.Error { .. }
 }
 
+test "a showpiece's framing can't ask for less in any way" {
+  usual = fixtures.equator_lodge.thresholds.worthwhile
+  stricter = Standard {
+    ..usual,
+    framing: each(
+      Framing { ..usual.framing, max_percent_of_field: 99.0 },
+      Framing { ..usual.framing, min_apparent_size_arcmin: 51.0 },
+      Framing { ..usual.framing, min_apparent_split_arcmin: 6.0 },
+    ),
+  }
+
+  expect stricter.is_as_strict_as(usual) and not usual.is_as_strict_as(stricter)
+}
+
 test "the group's time is rounded up to a whole minute" {
   pace = Pace { setup_minutes: 5, seconds_per_guest: 90 }
   expect pace.minutes_for(10) == 20

@@ -23,6 +23,14 @@ test "a spire that's crossed between two samples counts at both" {
   expect track[9..13].map(sample => sample.ridge_altitude) == [0.0, 80.0, 80.0, 0.0]
 }
 
+test "an object that covers the zenith has to clear the ridges on every side" {
+  track = Scene { ridges: "0,0\n269,0\n270,80\n271,0" }.night()
+    .track(on_equator("cluster", 88.6, "1,60,"))
+
+  // It climbs the eastern sky, and its edge passes overhead between minutes 3 and 4.
+  expect track[1..5].map(sample => sample.ridge_altitude) == [0.0, 0.0, 80.0, 80.0]
+}
+
 test "a session that outlasts the tables is refused" {
   expect Scene { minutes: 1440 }.night().lights.size == 1441
   expect Scene { minutes: 1441 }.night() fails almanac.BadTable.not_covered(:sun, _)

@@ -15,6 +15,10 @@ test "a session may run past midnight" {
   expect late.start == moment("2027-01-01T05:30:00Z") and late.minutes() == 105
 }
 
+test "a session that ends when it starts isn't a whole day" {
+  expect in_denver("2027-01-08", "20:00", "20:00").minutes() == 0
+}
+
 test "a session keeps its real length when the clocks change" {
   expect in_denver("2027-03-13", "23:00", "04:00").minutes() == 240
   expect in_denver("2027-11-06", "23:00", "04:00").minutes() == 360

@@ -1,4 +1,5 @@
 import ./fixtures { Scene, on_equator }
+import ./lodge
 
 fn reason(kind: Str, risen: F64, looks: Str, scene: Scene = Scene {}) -> Text? {
   (night, object) = (scene.night(), on_equator(kind, risen, looks))
@@ -10,6 +11,28 @@ test "a reason about position gives the angle that fell short" {
   expect reason("star", 160.05, "1,,", Scene { ridges: "0,25" })
     == "not clear of the ridge: 19.9° up in the W at 20:00, needs 26.0°"
   expect reason("star", 170.01, "1,,") == "too low: 9.9° up at 20:00, needs 10.0°"
+}
+
+test "the height that a ridge needs counts the clearance and the object's size" {
+  expect reason("cluster", -10.05, "1,60,", Scene { ridges: "0,25" })
+    == "not clear of the ridge: 20.0° up in the E at 22:00, needs 26.5°"
+}
+
+test "each direction is named for the nearest point of the compass" {
+  off = each(-22.0, 22.0)
+  points = List.filled_by(8, i => copy compass_point((F64(i) * 45.0 + off).floor_mod(360.0)))
+  expect points.join(" ") == "N NE E SE S SW W NW"
+}
+
+test "each way to miss every eyepiece has its own words" {
+  expect reason("double", 60.0, "1,0.009,")
+    == "no eyepiece suits it: too close a pair for the aperture"
+  expect reason("nebula", 60.0, "1,0.2,") == "no eyepiece suits it: looks too small"
+
+  telescope = optics.Telescope { ..fixtures.telescope, max_magnification: 49.0 }
+  expect reason("star", 60.0, "1,,", Scene {
+    lodge: lodge.Lodge { ..fixtures.equator_lodge, telescope },
+  }) == "no eyepiece suits it: they all magnify more than the telescope allows"
 }
 
 test "a reason about the telescope says how the object fell short" {
@@ -28,6 +51,19 @@ test "a reason about the sun or the moon says what it does" {
     and text.ends_with(" times as bright at 22:00")
   expect reason("star", 55.05, "1,,", Scene { moon_risen: 60.0 })
     == "too near the moon: 4.9° away at 22:00, needs 10.0°"
+}
+
+test "moonlight is compared with the sky as it would be without it, twilight included" {
+  (night, galaxy) = (Scene {}.night(), on_equator("galaxy", 40.0, "9,10,"))
+  sample = Sample {
+    ..night.track(galaxy)[0],
+    night_glow: 60.0,
+    twilight_glow: 40.0,
+    moon_glow: 250.0,
+  }
+
+  expect evidence(rating.criteria_missed(night, galaxy, :skip), :moonlight, sample, "20:00")
+    == "its sky is 3.5 times as bright at 20:00"
 }
 
 test "a reason about time says how much is left" {
@@ -55,6 +91,21 @@ test "objects are listed by rating, and then by how soon they're lost" {
     SKIP (1)
     Below  below the horizon: -10.0° at best
 
+    """
+}
+
+test "every window is printed, and it's the last that sets an object's place" {
+  spires = "343.99,0\n344,80\n344.01,0\n0,0\n5.99,0\n6,80\n6.01,0"
+  objects = [
+    fixtures.listed("Thrice,star,{fixtures.risen_by(75.0)},40,1,,"),
+    fixtures.listed("Tied,star,{fixtures.risen_by(40.0)},0,1,,"),
+    fixtures.listed("Sinking,star,{fixtures.risen_by(130.0)},0,1,,"),
+  ]
+  list = write(Scene { ridges: spires, minutes: 150 }.night(), objects, Zone.new_utc())
+  expect list.lines()[4..7].join("\n") == """
+    Sinking  20:00-21:19                            40 mm (50x)
+    Thrice   20:00-20:38, 20:41-21:54, 21:57-22:30  40 mm (50x)
+    Tied     20:00-22:30                            40 mm (50x)
     """
 }
 

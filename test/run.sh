@@ -18,3 +18,11 @@ evening 2027-03-01 > out 2> err || code=$?
 test "$code" = 2
 test ! -s out
 grep -q "table doesn't cover" err
+
+# A list that couldn't be written mustn't pass for a whole one.
+if [ -w /dev/full ]; then
+  code=0
+  evening 2027-01-08 > /dev/full 2> err || code=$?
+  test "$code" = 3
+  grep -q "the list is incomplete" err
+fi

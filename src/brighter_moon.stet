@@ -33,6 +33,7 @@ pub proof fn brighter_table_never_improves_a_rating(
       and MoonTable(bright) returns bright_table
       and Night(lodge, horizon, sun, dim_table, session) returns dim_night
       and Night(lodge, horizon, sun, bright_table, session) returns bright_night {
+    // The moon stays fuller from the rows to the table, and from the table to each minute.
     almanac.fuller_rows_make_a_fuller_table(dim, bright)
     night.fuller_table_makes_a_fuller_night(lodge, horizon, sun, dim_table, bright_table, session)
     brighter_moon_never_improves_a_rating(dim_night, bright_night, object)

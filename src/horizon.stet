@@ -151,10 +151,6 @@ fn Horizon.highest_clockwise(self, low: Bearing, high: Bearing) -> F64 {
     highest = max(highest, @corners[i].altitude)
   }
 
-  prove every corner in @corners {
-    if low <= corner.azimuth < high { corner.altitude <= highest }
-  }
-
   prove every azimuth: Bearing {
     if low <= azimuth <= high { @altitude_at(azimuth) <= highest }
   } by {

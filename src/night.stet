@@ -54,13 +54,6 @@ pub fn Night.new(
 
   var lights = List<SunAndMoon>()
   for minute in 0..session.minutes() + 1 {
-    invariant lights.size == minute
-    invariant every done, lit in lights {
-      sun.altitude(lodge.location, session.time_of(done)) returns sun_altitude
-        and moon.seen_from(lodge.location, session.time_of(done)) returns seen
-        and identical(lit, SunAndMoon { sun_altitude, moon: seen })
-    }
-
     time = session.time_of(minute)
     lights.push(SunAndMoon {
       sun_altitude: sun.altitude(lodge.location, time),

@@ -140,6 +140,8 @@ pub fn assess(night: Night, object: SkyObject) -> Assessment {
   match sift(worthwhile, track, minutes) {
     :windows(windows) => {
       proof clear_windows_keep_the_rules(worthwhile, track, windows)
+
+      // As for a showpiece, clearing each sample's ridge clears all of the outline under it.
       proof clear_windows_are_in_the_open(worthwhile, night.horizon, track, windows)
       Assessment { rating: :worthwhile, eyepiece: worthwhile.eyepiece(), windows, limit: shortfall }
     }

@@ -37,7 +37,6 @@ pub fn lasting(usable: [Bool], minutes: Size) -> List<Run> {
     invariant every i in first..minute { i < usable.size and usable[i] }
 
     invariant every run in runs { run.last + 1 < first }
-    invariant are_in_order(runs)
 
     invariant every start in 0..first {
       every end in start + minutes..usable.size {

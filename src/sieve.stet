@@ -56,7 +56,6 @@ pub fn sift(criteria: Criteria, track: [Sample], minutes: Size) -> Outcome {
   minute = highest_blocked(track, obstacles, condition)
   longest_run = longest_past(obstacles, condition)
   proof longest_tells(criteria, track, obstacles, longest_run, Int(condition) + 1)
-  proof blocks_tell(criteria, track, obstacles, condition)
   :limited(:unmet(Unmet { condition, longest_run, minute, sample: track[minute] }))
 }
 

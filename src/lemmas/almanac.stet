@@ -64,7 +64,6 @@ proof fn fuller_rows_give_a_fuller_row(dim: [Row], bright: [Row], at: Moment) {
 
   rows_line_up(dim, bright, dim.size)
   next = dim.partition_point(row => row.time <= at)
-  prove next == bright.partition_point(row => row.time <= at)
   if 0 < next < dim.size {
     share = (at - dim[next - 1].time).float_seconds()
       / (dim[next].time - dim[next - 1].time).float_seconds()

@@ -11,8 +11,6 @@ proof fn slope_keeps_its_direction(left: Corner, right: Corner, first: F64, seco
   }
 
   width = right.azimuth - left.azimuth
-  prove 0.0 < width <= 1080.0
-  prove 0.0 <= first - left.azimuth <= second - left.azimuth <= width
   share_keeps_order(first - left.azimuth, second - left.azimuth, width)
   line_keeps_its_direction(
     left.altitude,
@@ -37,8 +35,6 @@ proof fn line_keeps_its_direction(from: Elevation, to: Elevation, less: F64, mor
   rise = to - from
   prove if from <= to { 0.0 <= rise <= 180.0 }
   prove if from > to { -180.0 <= rise <= 0.0 }
-  prove if from <= to { 0.0 <= rise * less <= rise * more <= 180.0 }
-  prove if from > to { -180.0 <= rise * more <= rise * less <= 0.0 }
 }
 
 proof fn ends_or_corners_are_highest(
@@ -58,17 +54,11 @@ proof fn ends_or_corners_are_highest(
 
   after = outline.corner_after(azimuth)
   (left, right) = (outline.corners[after - 1], outline.corners[after])
+
+  // Going uphill from the azimuth leads to a corner, unless the range ends first.
   if left.altitude <= right.altitude {
-    if right.azimuth < high {
-      slope_keeps_its_direction(left, right, azimuth, azimuth)
-    } else {
-      prove outline.corner_after(high) == after
-      slope_keeps_its_direction(left, right, azimuth, high)
-    }
-  } else if left.azimuth >= low {
-    slope_keeps_its_direction(left, right, azimuth, azimuth)
-  } else {
-    prove outline.corner_after(low) == after
+    if high <= right.azimuth { slope_keeps_its_direction(left, right, azimuth, high) }
+  } else if left.azimuth < low {
     slope_keeps_its_direction(left, right, low, azimuth)
   }
 }

@@ -11,26 +11,6 @@ proof fn clear_windows_keep_the_rules(criteria: Criteria, track: [Sample], windo
         and criteria.rules().are_kept(eyepiece, track[minute])
     }
   }
-
-  prove every sample in track {
-    if sieve.meets_all(criteria, sample) {
-      is_safe(sample)
-        and criteria.fit is :fits(eyepiece)
-        and criteria.rules().are_kept(eyepiece, sample)
-    }
-  } by {
-    clear_minute_keeps_the_rules(criteria, sample)
-  }
-}
-
-proof fn clear_minute_keeps_the_rules(criteria: Criteria, sample: Sample) {
-  require sieve.meets_all(criteria, sample)
-
-  claim is_safe(sample)
-  claim criteria.fit is :fits(eyepiece) and criteria.rules().are_kept(eyepiece, sample)
-
-  prove criteria.meets(:horizon, sample) and criteria.meets(:ridge, sample)
-  prove criteria.meets(:eyepiece, sample) and criteria.meets(:twilight, sample)
 }
 
 proof fn clear_windows_are_in_the_open(

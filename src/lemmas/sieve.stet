@@ -50,17 +50,3 @@ proof fn longest_tells(
 
   claim is_longest(longest, criteria, track, count)
 }
-
-proof fn blocks_tell(
-  criteria: Criteria,
-  track: [Sample],
-  obstacles: [Condition?],
-  condition: Condition,
-) {
-  require obstacles.size == track.size
-  require every minute, sample in track { obstacles[minute] == criteria.obstacle(sample) }
-
-  claim every minute, sample in track {
-    (obstacles[minute] == condition) == is_blocked_by(condition, criteria, sample)
-  }
-}

@@ -72,8 +72,10 @@ fn Horizon.corner_after(self, azimuth: Bearing) -> Int {
 }
 
 pub fn Horizon.altitude_at(self, azimuth: Bearing) -> F64 {
+  spec left = @corners[@corner_after(azimuth) - 1]
+  spec right = @corners[@corner_after(azimuth)]
+  claim min(left.altitude, right.altitude) <= result <= max(left.altitude, right.altitude)
   claim never panics
-  claim not result.is_nan()
 
   after = @corner_after(azimuth)
   proof slope_keeps_its_direction(@corners[after - 1], @corners[after], azimuth, azimuth)
@@ -83,8 +85,9 @@ pub fn Horizon.altitude_at(self, azimuth: Bearing) -> F64 {
 fn on_slope(left: Corner, right: Corner, azimuth: F64) -> F64 {
   share = (azimuth - left.azimuth) / (right.azimuth - left.azimuth)
 
-  // Rounding could take the slope just past its top.
-  min(interpolate(left.altitude, right.altitude, share), max(left.altitude, right.altitude))
+  // Rounding could take the slope just past its end.
+  (foot, top) = (min(left.altitude, right.altitude), max(left.altitude, right.altitude))
+  interpolate(left.altitude, right.altitude, share).clamp(foot, top)
 }
 
 // Returns the outline's greatest altitude on the shorter way between two azimuths, and for `reach`

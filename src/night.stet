@@ -66,9 +66,11 @@ pub fn Night.new(
 
 // Returns how long the whole group takes to see one object.
 pub fn Night.minutes_needed(self) -> Size {
-  // It's never a minute more than they need, which would cost an object its window.
-  claim (result - 1 - @lodge.pace.setup_minutes) * 60
-    < Int(@session.guests) * @lodge.pace.seconds_per_guest
+  spec seconds =
+    Int(@lodge.pace.setup_minutes) * 60 + Int(@session.guests) * @lodge.pace.seconds_per_guest
+
+  // A minute more than they need could cost an object its window.
+  claim seconds <= result * 60 < seconds + 60
 
   @lodge.pace.minutes_for(@session.guests)
 }

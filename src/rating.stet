@@ -130,7 +130,13 @@ pub fn assess(night: Night, object: SkyObject) -> Assessment {
   shortfall = match sift(showpiece, track, minutes) {
     :windows(windows) => {
       proof clear_windows_keep_the_rules(showpiece, track, windows)
-      proof clear_windows_are_in_the_open(showpiece, night.horizon, track, windows)
+      proof clear_windows_are_in_the_open(
+        showpiece,
+        rules_for(night, object, :showpiece),
+        night.horizon,
+        samples,
+        windows,
+      )
       return Assessment { rating: :showpiece, eyepiece: showpiece.eyepiece(), windows }
     }
     :limited(limit) => limit
@@ -142,7 +148,13 @@ pub fn assess(night: Night, object: SkyObject) -> Assessment {
       proof clear_windows_keep_the_rules(worthwhile, track, windows)
 
       // As for a showpiece, clearing each sample's ridge clears all of the outline under it.
-      proof clear_windows_are_in_the_open(worthwhile, night.horizon, track, windows)
+      proof clear_windows_are_in_the_open(
+        worthwhile,
+        rules_for(night, object, :worthwhile),
+        night.horizon,
+        samples,
+        windows,
+      )
       Assessment { rating: :worthwhile, eyepiece: worthwhile.eyepiece(), windows, limit: shortfall }
     }
     :limited(limit) => Assessment { rating: :skip, limit }

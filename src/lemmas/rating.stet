@@ -15,21 +15,21 @@ proof fn clear_windows_keep_the_rules(criteria: Criteria, track: [Sample], windo
 
 proof fn clear_windows_are_in_the_open(
   criteria: Criteria,
+  rules: Rules,
   outline: Horizon,
   track: [Sample],
   windows: [Run],
 ) {
+  require identical(rules, criteria.rules())
   require every window in windows { is_clear(criteria, track, window.first, window.last) }
   require every sample in track { sample.has_highest_ridge(outline, criteria.object) }
 
   claim every window in windows {
-    every minute in window.first..=window.last {
-      is_in_the_open(track[minute], outline, criteria.rules())
-    }
+    every minute in window.first..=window.last { is_in_the_open(track[minute], outline, rules) }
   }
 
   prove every sample in track {
-    if sieve.meets_all(criteria, sample) { is_in_the_open(sample, outline, criteria.rules()) }
+    if sieve.meets_all(criteria, sample) { is_in_the_open(sample, outline, rules) }
   } by {
     clear_minute_is_in_the_open(criteria, outline, sample)
   }

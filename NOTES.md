@@ -15,10 +15,11 @@
 
 ## Rules that must always hold
 1. An object that's even partly behind a ridge is never recommended at that time.
-2. Every sampled minute of a reported window meets all the conditions.
+2. Every sampled minute of a reported window meets all the conditions, through the named eyepiece.
 3. A reported window is long enough for the whole group.
 4. A brighter moon never improves a rating.
 5. An object that has a good enough window is never left off the list, or rated lower than it earned.
+   Each such window is reported once, at its full length.
 6. The limiting condition is one that really holds the object back. The moon is never blamed for an
    object that would miss the list anyway.
 
@@ -34,8 +35,8 @@
 - A minute's ridge is the highest that any part of the object passes, from the minute before to the
   minute after. The object counts as a disc as wide as its long axis, and its lowest point has to
   clear that ridge, even one that's only under its side.
-- Refraction isn't counted in an object's favor, and nothing below altitude 0 is shown, even from a
-  summit.
+- Refraction isn't counted in an object's favor, and nothing whose center is below altitude 0 is
+  shown, even from a summit.
 - A moon behind a ridge still lights the sky, and objects still have to keep their distance from it.
 - The eyepiece is the lowest power that frames the object, unless a higher one that also frames it
   gets more of the telescope's light into a 7 mm pupil. A double also has to meet Dawes's limit.

@@ -57,7 +57,7 @@ or `-5.391`, and `time` as `2027-01-08T00:00:00Z` or with another offset.
 | `extinction` | How many magnitudes the air dims a star overhead. About 0.2 suits a dry site. |
 | `max_magnification` | Eyepieces that give more aren't used. |
 | `setup_minutes`, `seconds_per_guest` | A window has to hold the setup and then every guest's turn. |
-| `ridge_clearance` | The gap between a ridge and the object's lower edge. |
+| `ridge_clearance` | The gap between the object's lower edge and the highest ridge under any part of it. |
 | `max_sun_altitude` | How far the sun has to be down. It's -1 or lower. |
 | `min_moon_distance` | How far the object has to be from the moon, while that's up. |
 
@@ -98,23 +98,39 @@ pub fn show(site: Lodge, ridges: Horizon, sun: SunTable, moon: MoonTable, sessio
 are in src/conditions.stet, and NOTES.md has the finer rules.
 
 ## What's proved, and what isn't
-These are proved of every assessment that `rating.assess` returns, taking as given the altitudes,
-ridge heights and sky brightness that were calculated for each sampled minute:
-- At every sampled minute of a window, the object is above the ridge and the horizon, the sun is at
-  least a degree down, and every condition in src/conditions.stet is met.
-- Every window has time for the setup and for every guest's turn.
-- An object gets the best rating for which it has such a window, and only a skip has no window.
+These are proved of every assessment that `rating.assess` returns. They speak of sampled minutes, and
+take as given what was calculated for each: the positions, the object's width in azimuth, the sky's
+glow, and how much glow an object can stand. src/rules.stet says what each threshold means.
+- At every minute of a window, the object's lower edge clears the outline by `ridge_clearance` at
+  every azimuth that it spans. Its center is above the horizon, and the sun is at least a degree down.
+- Every minute of a window keeps each of the guide's thresholds for that rating, through the eyepiece
+  that's named. No condition asks for more than its threshold does, except that the ridge is the
+  highest nearby, as NOTES.md says.
+- That eyepiece is one of the lodge's. Of those that frame the object, it wastes the least light, and
+  then has the lowest power.
+- Every window has time for the setup and for every guest's turn, and ends within the session.
+- An object gets the best rating for which it has such a window, and only a skip has no window. Every
+  stretch that's long enough for that rating is reported, at its full length, in order and once.
 - Everything but a showpiece has a limit. Either the session is too short, or the conditions before
-  the limiting one leave enough time, and adding that one doesn't.
-- If two nights differ only in that one's moon is more fully lit, no object rates higher on that
-  night. This covers the phase curve and floating-point rounding.
+  the limiting one leave enough time, and adding that one doesn't. The moon is only blamed if all the
+  other conditions leave enough time.
+- A limit's run is the longest that's left. Its example is a real minute of the object's track, and of
+  those where that condition is the first to fail, it's the one with the object highest.
+- If two moon tables differ only in that some rows of one are more fully lit, no object rates higher
+  with that one. This starts from the rows once they're read, and covers sorting and interpolating
+  them, the phase curve and floating-point rounding.
 
 These are only tested:
-- Positions, against Meeus's worked examples, and the sky's brightness, against published figures.
-- Finding the ridge's height, and that an object stays clear of it between samples. Generated
-  evenings are compared with a separate calculation every ten seconds.
-- That each condition applies its threshold as described above, and which eyepiece is named.
-- Reading the files, interpolating the sun and moon tables, local times, and the printed list.
+- Positions, against Meeus's worked examples, and the model of light, against published figures.
+  That includes where the sun and the moon are between two rows, and how fully the moon is lit.
+- That the outline runs straight through the guide's points, and how much azimuth an object spans.
+- That an object stays clear of the ridge between samples. Generated evenings follow its center
+  every ten seconds, and the rim of a large one every thirty, by a separate calculation.
+- That a minute's ridge is no higher than it has to be, and that no other eyepiece would earn a
+  better rating. src/plain_model.tests compares 1,500 generated lodges with a plain version of these
+  pages, apart from the few where a minute is too close to call.
+- Why no eyepiece suits an object, and that `assess` returns at all, without a panic.
+- Reading the files, local times, and the printed list.
 
 The range of each input is checked as it's read. Brightness is a model of a clear sky and an average
 eye, so tune the thresholds against what guests really see. It knows nothing of clouds or dust.

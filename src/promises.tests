@@ -1,5 +1,5 @@
 // Tries the rules in NOTES.md on generated evenings, from the guide's tables to the assessment.
-// This covers the geometry and the interpolation that the proofs take as given.
+// This covers the geometry that the proofs take as given, and the time between samples.
 import random
 import zone
 import ./almanac { MoonRow, MoonTable, SunRow, SunTable }

@@ -55,7 +55,11 @@ fn Telescope.useful_width(self, eyepiece: Eyepiece) -> F64 {
 }
 
 // Returns how many magnitudes fainter a guest sees through the eyepiece than without it.
-pub fn Telescope.gain(self, eyepiece: Eyepiece) -> F64 { 5.0 * @useful_width(eyepiece).log10() }
+pub fn Telescope.gain(self, eyepiece: Eyepiece) -> F64 {
+  claim identical(result, rules.gain_of(self, eyepiece))
+
+  5.0 * @useful_width(eyepiece).log10()
+}
 
 fn Telescope.allows(self, eyepiece: Eyepiece) -> Bool {
   @magnification(eyepiece) <= @max_magnification

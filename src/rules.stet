@@ -48,8 +48,7 @@ pub spec fn Rules.shows(self, fit: Fit, altitude: F64, glow: F64) -> Bool {
 // A star that's fainter than the object by the margin would still show in a sky this bright.
 pub spec fn Rules.has_margin(self, fit: Fit, altitude: F64, glow: F64) -> Bool {
   :fits(eyepiece) = fit else return false
-  gain = 5.0 * pupils_of_light(@lodge.telescope, eyepiece).log10()
-  faintest = @object.magnitude - gain + @standard.magnitude_margin
+  faintest = @object.magnitude - gain_of(@lodge.telescope, eyepiece) + @standard.magnitude_margin
   glow < @lodge.sky.brightest_for_star(faintest, altitude)
 }
 
@@ -105,6 +104,11 @@ spec fn is_better(telescope: Telescope, one: Eyepiece, other: Eyepiece) -> Bool 
 
 spec fn power_of(telescope: Telescope, eyepiece: Eyepiece) -> F64 {
   telescope.focal_length_mm / eyepiece.focal_length_mm
+}
+
+pub spec fn gain_of(telescope: Telescope, eyepiece: Eyepiece) -> F64 {
+  opaque
+  5.0 * pupils_of_light(telescope, eyepiece).log10()
 }
 
 // The width of the aperture whose light gets into a guest's eye, in 7 mm pupils.

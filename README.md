@@ -98,24 +98,26 @@ pub fn show(site: Lodge, ridges: Horizon, sun: SunTable, moon: MoonTable, sessio
 are in src/conditions.stet, and NOTES.md has the finer rules.
 
 ## What's proved, and what isn't
-These are proved of every assessment that `rating.assess` returns. They speak of sampled minutes, and
-take as given what was calculated for each: the positions, the object's width in azimuth, the sky's
-glow, and how much glow an object can stand. src/rules.stet says what each threshold means.
+These are proved of every assessment that `rating.assess` returns. They speak of sampled minutes,
+and take as given what was calculated for each: the positions, the object's width in azimuth, the
+sky's glow, and how much glow an object can stand. src/rules.stet says what each threshold means.
 - At every minute of a window, the object's lower edge clears the outline by `ridge_clearance` at
-  every azimuth that it spans. Its center is above the horizon, and the sun is at least a degree down.
-- Every minute of a window keeps each of the guide's thresholds for that rating, through the eyepiece
-  that's named. No condition asks for more than its threshold does, except that the ridge is the
-  highest nearby, as NOTES.md says.
-- That eyepiece is one of the lodge's. Of those that frame the object, it wastes the least light, and
-  then has the lowest power.
+  every azimuth that it spans. Its center is above the horizon, and the sun is at least a degree
+  down.
+- Every minute of a window keeps each of the guide's thresholds for that rating, through the
+  eyepiece that's named. No condition asks for more than its threshold does, except that the ridge
+  is the highest nearby, as NOTES.md says.
+- That eyepiece is one of the lodge's. Of those that frame the object, it wastes the least light,
+  and then has the lowest power.
 - Every window has time for the setup and for every guest's turn, and ends within the session.
-- An object gets the best rating for which it has such a window, and only a skip has no window. Every
-  stretch that's long enough for that rating is reported, at its full length, in order and once.
+- An object gets the best rating for which it has such a window, and only a skip has no window.
+  Every stretch that's long enough for that rating is reported, at its full length, in order and
+  once.
 - Everything but a showpiece has a limit. Either the session is too short, or the conditions before
-  the limiting one leave enough time, and adding that one doesn't. The moon is only blamed if all the
-  other conditions leave enough time.
-- A limit's run is the longest that's left. Its example is a real minute of the object's track, and of
-  those where that condition is the first to fail, it's the one with the object highest.
+  the limiting one leave enough time, and adding that one doesn't. The moon is only blamed if all
+  the other conditions leave enough time.
+- A limit's run is the longest that's left. Its example is a real minute of the object's track, and
+  of those where that condition is the first to fail, it's the one with the object highest.
 - If two moon tables differ only in that some rows of one are more fully lit, no object rates higher
   with that one. This starts from the rows once they're read, and covers sorting and interpolating
   them, the phase curve and floating-point rounding.

@@ -124,7 +124,7 @@ sky's glow, and how much glow an object can stand. src/rules.stet says what each
 
 These are only tested:
 - Positions, against Meeus's worked examples, and the model of light, against published figures.
-  That includes where the sun and the moon are between two rows, and how fully the moon is lit.
+- That the sun and the moon are in the right place between two rows, and lit by the right amount.
 - That the outline runs straight through the guide's points, and how much azimuth an object spans.
 - That an object stays clear of the ridge between samples. Generated evenings follow its center
   every ten seconds, and the rim of a large one every thirty, by a separate calculation.

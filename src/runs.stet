@@ -36,6 +36,7 @@ pub fn lasting(usable: [Bool], minutes: Size) -> List<Run> {
   for minute in 0..usable.size + 1 {
     invariant every i in first..minute { i < usable.size and usable[i] }
 
+    // Earlier runs end before this one starts, which keeps them in order and apart.
     invariant every run in runs { run.last + 1 < first }
 
     invariant every start in 0..first {

@@ -4,9 +4,10 @@ Rates sky objects for a lodge's evening session as **showpiece**, **worthwhile**
 follows each one minute by minute against the ridges, the twilight, the moon and the telescope, and
 gives the windows in which the whole group can see it, or the condition that holds it back.
 
-It's a Stet library with a small command. `stet build` builds the command as tmp/main:
+It's a Stet library with a small command:
 
-    tmp/main example --date 2027-01-08 --from 18:30 --to 21:30 --guests 12
+    stet build src/tonight/main.stet -o tmp/tonight
+    tmp/tonight example --date 2027-01-08 --from 18:30 --to 21:30 --guests 12
 
 ```text
 Fri 8 Jan 2027, 18:30 MST to 21:30 MST
@@ -72,20 +73,17 @@ or `-5.391`, and `time` as `2027-01-08T00:00:00Z` or with another offset.
 | `min_apparent_size_arcmin`, `min_apparent_split_arcmin` | The least for its size, or a double's separation, times the magnification. |
 
 ## The library
-Only src/main.stet touches files. Each input can be parsed from text, or built from plain records.
+Add it to a project with `stet add DIR lodge/tonight`, where DIR is this folder. tonight.stet lists
+all that it offers. It touches no files. Each input can be parsed from text, as with
+`tonight.parse_lodge`, or built from plain records.
 
 ```stet
-import ./almanac { MoonTable, SunTable }
-import ./catalog
-import ./horizon { Horizon }
-import ./lodge { Lodge }
-import ./night { Night, Session }
-import ./rating
+import lodge/tonight { Horizon, Lodge, MoonTable, Night, Session, SunTable }
 
 pub fn show(site: Lodge, ridges: Horizon, sun: SunTable, moon: MoonTable, session: Session, csv: Str) {
-  tonight = Night(site, ridges, sun, moon, session)  // Fails unless the tables cover the session.
-  for object in catalog.parse(csv) {
-    assessment = rating.assess(tonight, object)  // Its rating, eyepiece, windows and limit.
+  night = Night(site, ridges, sun, moon, session)  // Fails unless the tables cover the session.
+  for object in tonight.parse_catalog(csv) {
+    assessment = tonight.assess(night, object)  // Its rating, eyepiece, windows and limit.
     for window in assessment.windows {
       (opens, closes) = (session.time_of(window.first), session.time_of(window.last))
       Console.print("{object.name}: {assessment.rating} from {opens} to {closes}")
@@ -94,11 +92,11 @@ pub fn show(site: Lodge, ridges: Horizon, sun: SunTable, moon: MoonTable, sessio
 }
 ```
 
-`report.explain` puts a limit into words, and `report.write` writes the whole list. The conditions
-are in src/conditions.stet, and NOTES.md has the finer rules.
+`tonight.explain` puts a limit into words, and `tonight.write_list` writes the whole list. The
+conditions are in src/conditions.stet, and NOTES.md has the finer rules.
 
 ## What's proved, and what isn't
-These are proved of every assessment that `rating.assess` returns. They speak of sampled minutes,
+These are proved of every assessment that `tonight.assess` returns. They speak of sampled minutes,
 and take as given what was calculated for each: the positions, the object's width in azimuth, the
 sky's glow, and how much glow an object can stand. src/rules.stet says what each threshold means.
 - At every minute of a window, the object's lower edge clears the outline by `ridge_clearance` at

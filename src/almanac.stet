@@ -50,11 +50,11 @@ spec fn are_in_order(rows: [Row]) -> Bool {
 pub data Moon { direction: Horizontal, percent_lit: Percent }
 
 // Takes the rows in any order.
-pub fn SunTable.new(rows: [SunRow]) -> SunTable {
+pub fn SunTable.new(rows: [SunRow]) -> SunTable fails BadTable {
   SunTable { rows: in_order(rows.map(row => Row(row.time, row.ra, row.dec, 100.0))) }
 }
 
-pub fn MoonTable.new(rows: [MoonRow]) -> MoonTable {
+pub fn MoonTable.new(rows: [MoonRow]) -> MoonTable fails BadTable {
   MoonTable { rows: in_order(rows.map(row => Row(row.time, row.ra, row.dec, row.percent_lit))) }
 }
 
@@ -64,14 +64,14 @@ pub fn parse_sun(text: Str) -> SunTable { SunTable.new(sheets.read_rows<SunRow>(
 // Reads CSV with the columns time, ra, dec and percent_lit.
 pub fn parse_moon(text: Str) -> MoonTable { MoonTable.new(sheets.read_rows<MoonRow>(text)) }
 
-pub fn SunTable.altitude(self, location: Location, at: Moment) -> F64 {
+internal fn SunTable.altitude(self, location: Location, at: Moment) -> F64 {
   row_at(@rows, :sun, at).direction(location).altitude
 }
 
 // How much lower the moon looks on the horizon than from the Earth's center. It varies by 0.07.
 const mean_moon_parallax = 0.95
 
-pub fn MoonTable.seen_from(self, location: Location, at: Moment) -> Moon {
+internal fn MoonTable.seen_from(self, location: Location, at: Moment) -> Moon {
   claim never panics
 
   row = row_at(@rows, :moon, at)

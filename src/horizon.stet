@@ -34,7 +34,7 @@ BadOutline is Shown {
 }
 
 // Takes the points in any order.
-pub fn Horizon.new(points: [Point]) -> Horizon {
+pub fn Horizon.new(points: [Point]) -> Horizon fails BadOutline {
   var corners = points.map(point => {
     Corner {
       azimuth: if point.azimuth == 360.0 { 0.0 } else { point.azimuth },

@@ -25,19 +25,19 @@ pub type Night {
   pub readonly lodge: Lodge,
   pub readonly horizon: Horizon,
   pub readonly session: Session,
-  pub readonly lights: List<SunAndMoon>,
+  internal readonly lights: List<SunAndMoon>,
 }
   // Both the start and the end of the session are sampled.
   claim @lights.size == @session.minutes() + 1
 
-// Fails with `almanac.BadTable` unless both tables cover the whole session.
+// Fails unless both tables cover the whole session.
 pub fn Night.new(
   take lodge: Lodge,
   take horizon: Horizon,
   sun: SunTable,
   moon: MoonTable,
   session: Session,
-) -> Night {
+) -> Night fails almanac.BadTable {
   claim if succeeds {
     identical(result.lodge, old lodge)
       and identical(result.horizon, old horizon)

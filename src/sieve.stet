@@ -132,7 +132,7 @@ pub spec fn misses_nothing(
 }
 
 // The conditions before the limit leave a run that's long enough, and with the limit they don't.
-pub spec fn Limit.is_true_of(self, criteria: Criteria, track: [Sample], minutes: Int) -> Bool {
+internal spec fn Limit.is_true_of(self, criteria: Criteria, track: [Sample], minutes: Int) -> Bool {
   match self {
     :short_session => track.size <= minutes
     :unmet(unmet) => survives(criteria, track, minutes, Int(unmet.condition))
@@ -161,7 +161,7 @@ pub spec fn has_window_but_for_the_moon(
 }
 
 // The run is the longest that's left, and the example is the highest that the condition blocks.
-pub spec fn Unmet.has_true_evidence(self, criteria: Criteria, track: [Sample]) -> Bool {
+internal spec fn Unmet.has_true_evidence(self, criteria: Criteria, track: [Sample]) -> Bool {
   is_longest(@longest_run, criteria, track, Int(@condition) + 1)
     and @minute < track.size
     and identical(@sample, track[@minute])

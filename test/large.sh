@@ -1,7 +1,10 @@
 #!/bin/sh
 # Rates a catalog the size of the NGC through a whole night, against a finely surveyed outline.
 set -eu
-here=$(dirname "$0")
+here=$(cd "$(dirname "$0")" && pwd)
+work=$(mktemp -d)
+trap 'rm -rf "$work"' EXIT
+cd "$work"
 
 mkdir lodge
 cp "$here"/../example/* lodge

@@ -5,13 +5,7 @@ import cli
 import io
 import system
 import time { Date, TimeOfDay }
-import ./almanac
-import ./catalog
-import ./horizon
-import ./local_time
-import ./lodge { Guests }
-import ./night { Night }
-import ./report
+import tonight { Guests, Night }
 
 // Rates sky objects for an evening session. FOLDER holds lodge.json, catalog.csv, horizon.csv,
 // sun.csv and moon.csv.
@@ -40,15 +34,15 @@ fn load<T: Owned, E: Shown>(folder: Path, name: Str, parse: fn(Str) -> T fails E
 
 fn list_for(options: Options) -> Text {
   folder = options.folder.path()
-  site = load(folder, "lodge.json", lodge.parse)
-  objects = load(folder, "catalog.csv", catalog.parse)
-  ridges = load(folder, "horizon.csv", horizon.parse)
-  sun = load(folder, "sun.csv", almanac.parse_sun)
-  moon = load(folder, "moon.csv", almanac.parse_moon)
+  site = load(folder, "lodge.json", tonight.parse_lodge)
+  objects = load(folder, "catalog.csv", tonight.parse_catalog)
+  ridges = load(folder, "horizon.csv", tonight.parse_horizon)
+  sun = load(folder, "sun.csv", tonight.parse_sun)
+  moon = load(folder, "moon.csv", tonight.parse_moon)
 
-  clock = local_time.clock_of(site)
-  session = local_time.session(clock, options.date, options.from, options.to, options.guests)
-  report.write(Night(site, ridges, sun, moon, session), objects, clock)
+  clock = tonight.clock_of(site)
+  session = tonight.session(clock, options.date, options.from, options.to, options.guests)
+  tonight.write_list(Night(site, ridges, sun, moon, session), objects, clock)
 }
 
 fn complain(exit_code: u8, message: Str) -> u8 {

@@ -1,8 +1,8 @@
 // These tests run the real main on a simulated machine that holds the example lodge.
 import server/scenarios { CommandResult, read_file, run_command, start_command, write_file }
 
-const example = embed "../example/"
-const new_moon_list: Str = embed "../test/new_moon.out"
+const example = embed "../../example/"
+const new_moon_list: Str = embed "../../test/new_moon.out"
 
 const new_moon = "example --date 2027-01-08 --from 18:30 --to 21:30 --guests 12"
 

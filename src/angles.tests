@@ -8,6 +8,15 @@ test "an ambiguous or impossible right ascension is refused" {
   expect RightAscension.read(text) is none
 }
 
+test "no padding turns a number with no unit into a right ascension" {
+  padding = "{Char(u8(each(0..128)))}"
+  if padding is "h" | "d" { return }
+
+  (before, after) = each((1, 0), (0, 1), (1, 1), (2, 2))
+  number = each("5", "10.68")
+  expect RightAscension.read(padding.repeat(before) + number + padding.repeat(after)) is none
+}
+
 test "a declination keeps its sign when its degrees are zero" {
   expect Declination.read(each("-00:45", "-0 45 00", "-0.75")) == Declination { degrees: -0.75 }
   expect Declination.read(each("+00:45", "0.75")) == Declination { degrees: 0.75 }

@@ -17,7 +17,7 @@ pub RightAscension is FromText {
 
   fn read(text: Str) -> RightAscension? {
     // A bare number is hours in some catalogs and degrees in others, so it's refused.
-    if text.to_float() is not none { return none }
+    if text.trim().to_float() is not none { return none }
     degrees = if text.strip_suffix("d") is some(number) {
       try number.to_float()
     } else {

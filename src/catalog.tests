@@ -33,3 +33,11 @@ test "a catalog may have no objects, but it needs its headings" {
     name: "name",
   }
 }
+
+test "extra columns are ignored, even if they share a heading" {
+  text = """
+    name,kind,ra,dec,magnitude,source,size_arcmin,width_arcmin,source
+    M1,nebula,05:34,22:01,8.4,NGC,6,4,measured
+    """
+  expect parse(text) == parse(header + "M1,nebula,05:34,22:01,8.4,6,4")
+}

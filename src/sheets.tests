@@ -1,0 +1,29 @@
+data Pair { a: Int, b: Int }
+Pair is csv.Csv
+
+const extra_headings: [Str] = ["note", " Note", "", "0", "0 note", `"x,""y"""`, "\"two\nlines\""]
+
+test "extra columns change neither the rows nor the line that a mistake is on" (
+  extras: List<(u8, u8)>,
+  has_byte_order_mark: Bool,
+) {
+  var headings: List<Text> = ["B", " a"], cells: List<Text> = ["2", "1"]
+  for (place, choice) in extras {
+    column = Int(place) % (cells.size + 1)
+    headings.insert(column, extra_headings[Int(choice) % extra_headings.size])
+    cells.insert(column, "9")
+  }
+
+  mark = if has_byte_order_mark { "\u{feff}" } else { "" }
+  text = "{mark}{headings.join(",")}\r\n{cells.join(",")}"
+  expect read_rows<Pair>(text) == [Pair { a: 1, b: 2 }]
+  expect read_rows<Pair>(text.replace("1", "one")) fails csv.RecordError { line, .. }
+    and line == text.lines().size
+}
+
+test "a column that's needed can't be there twice" {
+  expect read_rows<Pair>("a,b,{each("a", " A")}\n1,2,3") fails csv.ParseError {
+    line: 1,
+    kind: :duplicate_column,
+  }
+}

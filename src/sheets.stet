@@ -9,11 +9,13 @@ MissingColumn is Shown {
 
 // Columns are found by their headings, in any order and case. Other columns are ignored.
 pub fn read_rows<Row: csv.Csv + Owned>(text: Str) -> List<Row> {
-  var reader = csv.named_reader(text, ','), rows = List<Row>()
-  reader.rename_columns(name => name.trim().lower_ascii())
+  needed = csv.column_names<Row>()
+  sheet = number_extra_headings(text, needed)
+  var reader = csv.named_reader(sheet, ','), rows = List<Row>()
+  reader.rename_columns(column_name)
 
   // Without this, an empty file, or a lone row with no headings, would pass for an empty table.
-  for name in csv.column_names<Row>() {
+  for name in needed {
     if not reader.names.has(name) { fail MissingColumn { name } }
   }
 
@@ -23,4 +25,21 @@ pub fn read_rows<Row: csv.Csv + Owned>(text: Str) -> List<Row> {
   }
 
   rows
+}
+
+fn column_name(heading: Str) -> Text { heading.trim().lower_ascii() }
+
+// The CSV reader refuses a repeated heading, even one that's never used. Numbering those makes them
+// all differ, and leaves every row on its own line for a message about it.
+fn number_extra_headings(text: Str, needed: [Text]) -> Text {
+  var header = csv.reader(text, ','), changes = List<csv.Change>()
+  if not header.next() { return text }
+  for column, heading in header.row {
+    if needed.has(column_name(heading)) { continue }
+    changes.push(:set(header.row_number, column, "{column} {heading}"))
+  }
+
+  csv.with_changes(text, csv.Writer.for_programs(','), changes) catch csv.MissingRow(_) {
+    panic("the headings were just read")
+  }
 }

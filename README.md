@@ -102,6 +102,7 @@ sky's glow, and how much glow an object can stand. src/rules.stet says what each
 - At every minute of a window, the object's lower edge clears the outline by `ridge_clearance` at
   every azimuth that it spans. Its center is above the horizon, and the sun is at least a degree
   down.
+- Each of the guide's points is a corner of that outline, at its own azimuth and altitude.
 - Every minute of a window keeps each of the guide's thresholds for that rating, through the
   eyepiece that's named. No condition asks for more than its threshold does, except that the ridge
   is the highest nearby, as NOTES.md says.
@@ -123,7 +124,7 @@ sky's glow, and how much glow an object can stand. src/rules.stet says what each
 These are only tested:
 - Positions, against Meeus's worked examples, and the model of light, against published figures.
 - That the sun and the moon are in the right place between two rows, and lit by the right amount.
-- That the outline runs straight through the guide's points, and how much azimuth an object spans.
+- That the outline runs straight between the guide's points, and how much azimuth an object spans.
 - That an object stays clear of the ridge between samples. Generated evenings follow its center
   every ten seconds, and the rim of a large one every thirty, by a separate calculation.
 - That a minute's ridge is no higher than it has to be, and that no other eyepiece would earn a

@@ -35,6 +35,11 @@ BadOutline is Shown {
 
 // Takes the points in any order.
 pub fn Horizon.new(points: [Point]) -> Horizon fails BadOutline {
+  // No peak is lost in the sorting, however narrow it is.
+  claim if succeeds {
+    every point in points { result.has_corner_at(point) }
+  }
+
   var corners = points.map(point => {
     Corner {
       azimuth: if point.azimuth == 360.0 { 0.0 } else { point.azimuth },
@@ -58,6 +63,13 @@ pub fn Horizon.new(points: [Point]) -> Horizon fails BadOutline {
   corners.insert(0, Corner { ..last, azimuth: last.azimuth - 360.0 })
   corners.push(Corner { ..first, azimuth: first.azimuth + 360.0 })
   Horizon { corners }
+}
+
+spec fn Horizon.has_corner_at(self, point: Point) -> Bool {
+  any corner in @corners {
+    corner.altitude == point.altitude
+      and (corner.azimuth == point.azimuth or (corner.azimuth == 0.0 and point.azimuth == 360.0))
+  }
 }
 
 // Reads CSV with the columns azimuth and altitude.

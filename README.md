@@ -97,8 +97,9 @@ conditions are in src/conditions.stet, and NOTES.md has the finer rules.
 
 ## What's proved, and what isn't
 These are proved of every assessment that `tonight.assess` returns. They speak of sampled minutes,
-and take as given what was calculated for each: the positions, the object's width in azimuth, the
-sky's glow, and how much glow an object can stand. src/rules.stet says what each threshold means.
+and take as given what was calculated for each: the positions, the object's width in azimuth, whether
+the moon is up and how far away, the sky's glow, and how much glow an object can stand.
+src/rules.stet says what each threshold means.
 - At every minute of a window, the object's lower edge clears the outline by `ridge_clearance` at
   every azimuth that it spans. Its center is above the horizon, and the sun is at least a degree
   down.
@@ -124,6 +125,7 @@ sky's glow, and how much glow an object can stand. src/rules.stet says what each
 These are only tested:
 - Positions, against Meeus's worked examples, and the model of light, against published figures.
 - That the sun and the moon are in the right place between two rows, and lit by the right amount.
+- That a session is accepted if the tables cover it, and refused if they don't.
 - That the outline runs straight between the guide's points, and how much azimuth an object spans.
 - That an object stays clear of the ridge between samples. Generated evenings follow its center
   every ten seconds, and the rim of a large one every thirty, by a separate calculation.

@@ -75,7 +75,7 @@ pub fn assess(night: Night, object: SkyObject) -> Assessment {
     rules.is_best_fit(:fits(eyepiece), object, night.lodge.telescope, framing)
   }
 
-  // The object is never behind a ridge, and the sun is never up, whatever the thresholds are.
+  // The object is never behind a ridge, and the sun is a degree down, whatever the thresholds are.
   claim every window in result.windows {
     every minute in window.first..=window.last { is_safe(samples[minute]) }
   }

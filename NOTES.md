@@ -12,6 +12,20 @@
 - What makes a moon "brighter"? It's taken to mean more fully lit, in the same place. The moon's
   changing distance and its eclipses are ignored.
 - Is the moon itself something to show? It isn't rated, since catalog objects stay fixed all session.
+- Should there be a least `min_moon_distance`? Any value is obeyed, from center to center. At 0, a
+  bright star right behind the moon is a showpiece, and the model's sky is hardly brighter at 1
+  degree from the moon than at 5. A floor would prevent both, but rule out a planet beside the moon.
+- Should the sun also have to be below the outline? Only `max_sun_altitude` counts. With that at -1,
+  on a summit whose skyline is at -3, Venus is recommended while the sun is still in view nearby.
+- Should `percent_lit` be checked against the moon's distance from the sun? It's trusted, so a table
+  of fractions from 0 to 1 silently makes a full moon a new one. A check would refuse that, but also
+  a table that asks what a brighter moon would do.
+- Should an open cluster go by its stars, and a double by its glare? A cluster counts as one star of
+  its whole magnitude, so the dim NGC 188 is a showpiece at the example lodge. A double's brighter
+  star is ignored, so Sirius B is worthwhile there. Either would need another column in the catalog.
+- Should a limit name every condition that fails? Only the first is named, so the time that it
+  "leaves" may be no use either. On 22 January the example's Ring Nebula is left 8 minutes by the
+  horizon, and is behind a ridge for all of them.
 
 ## Rules that must always hold
 1. An object that's even partly behind a ridge is never recommended at that time.

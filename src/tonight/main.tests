@@ -71,3 +71,29 @@ test "a reader that goes away ends the tool with 141" with scenarios {
     expect process.wait_for_exit(1m) == 141
   })
 }
+
+fn evening_of(date: Str) -> CommandResult { run_command(new_moon.replace("2027-01-08", date)) }
+
+fn write_moon_in_fractions() {
+  lines = (read_file("example/moon.csv") else panic("the example has a moon")).lines().map(line => {
+    (position, lit) = line.cut_last(',')
+    percent = lit?.to_float() else return "{line}\n"
+    "{position},{percent / 100.0}\n"
+  })
+
+  write_file("example/moon.csv", lines.join(""))
+}
+
+// On the 22nd the moon is full. On the 10th it's 35 degrees from the sun, and on the 9th, 25.
+test "a moon table in fractions is refused, unless the moon is nearly new anyway" with scenarios {
+  with_example(() => {
+    write_moon_in_fractions()
+    for date in ["2027-01-22", "2027-01-10"] {
+      refused = evening_of(date)
+      expect refused.exit_code == 2 and refused.stdout == ""
+      expect refused.stderr.contains("percent_lit runs from 0 to 100")
+    }
+
+    expect evening_of("2027-01-09").stdout.contains("Crab Nebula     20:25-21:30  35 mm (40x)\n")
+  })
+}

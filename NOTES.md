@@ -17,9 +17,6 @@
   degree from the moon than at 5. A floor would prevent both, but rule out a planet beside the moon.
 - Should the sun also have to be below the outline? Only `max_sun_altitude` counts. With that at -1,
   on a summit whose skyline is at -3, Venus is recommended while the sun is still in view nearby.
-- Should `percent_lit` be checked against the moon's distance from the sun? It's trusted, so a table
-  of fractions from 0 to 1 silently makes a full moon a new one. A check would refuse that, but also
-  a table that asks what a brighter moon would do.
 - Should an open cluster go by its stars, and a double by its glare? A cluster counts as one star of
   its whole magnitude, so the dim NGC 188 is a showpiece at the example lodge. A double's brighter
   star is ignored, so Sirius B is worthwhile there. Either would need another column in the catalog.

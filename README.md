@@ -52,6 +52,10 @@ ignored.
 Positions are geocentric J2000. Write `ra` as `05:35:17`, `5.588h` or `83.82d`, `dec` as `-05:23:28`
 or `-5.391`, and `time` as `2027-01-08T00:00:00Z` or with another offset.
 
+A `percent_lit` in fractions from 0 to 1 would make a full moon new. So a session is refused if, at
+any sampled minute, the moon is at most 1 percent lit and more than 30 degrees from the sun, whether
+it's up or not. Any other value is trusted, so you can ask what a brighter or dimmer moon would do.
+
 | In lodge.json | Meaning |
 |-|-|
 | `darkness` | The moonless sky overhead, in magnitudes per square arcsecond, as a sky quality meter reads it. |
@@ -81,7 +85,7 @@ all that it offers. It touches no files. Each input can be parsed from text, as 
 import lodge/tonight { Horizon, Lodge, MoonTable, Night, Session, SunTable }
 
 pub fn show(site: Lodge, ridges: Horizon, sun: SunTable, moon: MoonTable, session: Session, csv: Str) {
-  night = Night(site, ridges, sun, moon, session)  // Fails unless the tables cover the session.
+  night = Night(site, ridges, sun, moon, session)  // Fails if the tables don't fit the session.
   for object in tonight.parse_catalog(csv) {
     assessment = tonight.assess(night, object)  // Its rating, eyepiece, windows and limit.
     for window in assessment.windows {
@@ -125,7 +129,8 @@ src/rules.stet says what each threshold means.
 These are only tested:
 - Positions, against Meeus's worked examples, and the model of light, against published figures.
 - That the sun and the moon are in the right place between two rows, and lit by the right amount.
-- That a session is accepted if the tables cover it, and refused if they don't.
+- That a session is refused if the tables don't cover it or the moon is too dim for its place, and
+  is otherwise accepted.
 - That the outline runs straight between the guide's points, and how much azimuth an object spans.
 - That an object stays clear of the ridge between samples. Generated evenings follow its center
   every ten seconds, and the rim of a large one every thirty, by a separate calculation.

@@ -13,7 +13,7 @@ pub table Body | longest_gap_days: Int {
   moon         | 2
 }
 
-pub type BadTable = repeated_time(Moment) | not_covered(Body, Moment)
+pub type BadTable = repeated_time(Moment) | not_covered(Body, Moment) | moon_too_dim(Moment)
 
 BadTable is Shown {
   fn text(self) -> Text {
@@ -21,6 +21,8 @@ BadTable is Shown {
       :repeated_time(time) => "there are two rows for {time}"
       :not_covered(body, time) => "the {body.name} table doesn't cover {time}; "
         + "it needs a row on each side, at most {body.longest_gap_days} days apart"
+      :moon_too_dim(time) => "the moon table has the moon at most 1 percent lit at {time}, "
+        + "over 30 degrees from the sun; percent_lit runs from 0 to 100, not 0 to 1"
     }
   }
 }
@@ -78,6 +80,13 @@ internal fn MoonTable.seen_from(self, location: Location, at: Moment) -> Moon {
   geocentric = row.direction(location)
   altitude = geocentric.altitude - mean_moon_parallax * sphere.cos(geocentric.altitude)
   Moon { direction: Horizontal { ..geocentric, altitude }, percent_lit: row.percent_lit }
+}
+
+// A real moon is about 7 percent lit at 30 degrees from the sun, so this is the mark of a table in
+// fractions. Any other value is trusted, so that the guide can try a brighter or a dimmer moon.
+internal fn MoonTable.is_too_dim(self, sun: SunTable, at: Moment) -> Bool {
+  (moon_row, sun_row) = (row_at(@rows, :moon, at), row_at(sun.rows, :sun, at))
+  moon_row.percent_lit <= 1.0 and moon_row.position.angle_to(sun_row.position) > 30.0
 }
 
 // The moon's radius and refraction keep its top edge in view until its center is this low.

@@ -68,6 +68,9 @@ pub fn on_equator(kind: Str, risen: F64, looks: Str) -> SkyObject {
   listed("X,{kind},{risen_by(risen)},0,{looks}")
 }
 
+// About the least that a moon may be lit when it's far from the sun.
+pub const barely_lit = 1.000001
+
 // A session at the equator lodge. By default, the sun and the moon are both far below the horizon.
 pub data Scene {
   lodge: Lodge = equator_lodge,

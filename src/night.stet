@@ -30,7 +30,7 @@ pub type Night {
   // Both the start and the end of the session are sampled.
   claim @lights.size == @session.minutes() + 1
 
-// Fails unless both tables cover the whole session.
+// Fails unless both tables cover the whole session, or if the moon's seems to be in fractions.
 pub fn Night.new(
   take lodge: Lodge,
   take horizon: Horizon,
@@ -59,6 +59,11 @@ pub fn Night.new(
       sun_altitude: sun.altitude(lodge.location, time),
       moon: moon.seen_from(lodge.location, time),
     })
+  }
+
+  for minute in 0..lights.size {
+    time = session.time_of(minute)
+    if moon.is_too_dim(sun, time) { fail almanac.BadTable.moon_too_dim(time) }
   }
 
   Night { lodge, horizon, session, lights }

@@ -169,10 +169,20 @@ fn Trial.object_at(self, minute: Int) -> Horizontal {
   @seen(Equatorial { ra: @object.ra.degrees, dec: @object.dec.degrees }, minute.clamp(0, minutes))
 }
 
-fn Trial.moon_at(self, minute: Int) -> Horizontal {
+fn Trial.geocentric_moon_at(self, minute: Int) -> Horizontal {
   share = F64(minute) / F64(minutes)
-  from_center =
-    @seen(Equatorial { ra: @moon.ra + 0.8 * share, dec: @moon.dec + 0.2 * share }, minute)
+  @seen(Equatorial { ra: @moon.ra + 0.8 * share, dec: @moon.dec + 0.2 * share }, minute)
+}
+
+fn Trial.is_refused(self) -> Bool {
+  List.filled_by(minutes + 1, minute => minute).any(minute => {
+    @percent_lit + F64(minute) / F64(minutes) <= 1.0
+      and @geocentric_moon_at(minute).angle_to(@seen(@sun, minute)) > 30.0
+  })
+}
+
+fn Trial.moon_at(self, minute: Int) -> Horizontal {
+  from_center = @geocentric_moon_at(minute)
   Horizontal { ..from_center, altitude: from_center.altitude - 0.95 * cos(from_center.altitude) }
 }
 
@@ -334,8 +344,15 @@ fn Trial.model_verdict(self, slack: F64) -> Verdict {
 test "an assessment is what the plain model gives" {
   var compared = 0, seen = Set<(Rating, Condition?)>()
   for seed in 0..1500 {
+    tonight = trial(seed)
+    if tonight.is_refused() {
+      expect tonight.library_verdict() fails almanac.BadTable.moon_too_dim(_)
+      compared += 1
+      continue
+    }
+
     // The model's positions are a little rough, so it can't call a minute that's this close.
-    (tonight, slack) = (trial(seed), 0.01)
+    slack = 0.01
     expected = tonight.model_verdict(slack)
     if expected != tonight.model_verdict(-slack) { continue }
 

@@ -5,7 +5,7 @@ import zone
 import ./almanac { MoonRow, MoonTable, SunRow, SunTable }
 import ./angles { Declination, RightAscension }
 import ./catalog { SkyObject }
-import ./fixtures { Scene, between, equator_lodge, ridge_height, risen_by, start }
+import ./fixtures { Scene, barely_lit, between, equator_lodge, ridge_height, risen_by, start }
 import ./horizon { Horizon, Point }
 import ./lodge { Guests, Lodge }
 import ./night { Night, Session }
@@ -126,7 +126,7 @@ test "a recommended object is clear of the ridges, even between the sampled minu
   var split_nights = 0
   for seed in 0..400 {
     tonight = evening(seed)
-    windows = tonight.assess(0.0, 0.0).windows
+    windows = tonight.assess(barely_lit, barely_lit).windows
     if windows.size > 1 { split_nights += 1 }
     for window in windows {
       for second in window.first * 60..=window.last * 60 by 10 {
@@ -142,7 +142,7 @@ test "so is every side of a large one, beside a cliff" {
   var split_nights = 0
   for seed in 0..200 {
     tonight = evening_among_cliffs(seed)
-    windows = tonight.assess(0.0, 0.0).windows
+    windows = tonight.assess(barely_lit, barely_lit).windows
     if windows.size > 1 { split_nights += 1 }
     for window in windows {
       for second in window.first * 60..=window.last * 60 by 30 {
@@ -158,7 +158,7 @@ test "a moon table with a fuller moon never improves a rating" {
   var changes = Set<(Rating, Rating)>()
   for seed in 0..200 {
     tonight = evening(seed)
-    ratings = [(0.0, 2.0), (40.0, 50.0), (80.0, 72.0), (99.0, 100.0)].map(
+    ratings = [(barely_lit, 2.0), (40.0, 50.0), (80.0, 72.0), (99.0, 100.0)].map(
       ((today, next_day)) => tonight.assess(today, next_day).rating
     )
     for i in 1..ratings.size {
@@ -170,10 +170,11 @@ test "a moon table with a fuller moon never improves a rating" {
   expect changes.size == 6  // Every way to keep or lose a rating came up.
 }
 
-test "a new moon cures what's blamed on moonlight, and nothing else" {
+test "a moon that's barely lit cures what's blamed on moonlight, and nothing else" {
   var blamed = 0
   for seed in 0..200 {
-    (full, new) = (evening(seed).assess(100.0, 100.0), evening(seed).assess(0.0, 0.0))
+    full = evening(seed).assess(100.0, 100.0)
+    new = evening(seed).assess(barely_lit, barely_lit)
     some(:unmet(unmet)) = full.limit else continue
     if unmet.condition == :moonlight {
       blamed += 1

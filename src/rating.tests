@@ -1,4 +1,4 @@
-import ./fixtures { Scene, equator_lodge, on_equator }
+import ./fixtures { Scene, barely_lit, equator_lodge, on_equator }
 
 fn assess_star(risen: F64, scene: Scene = Scene {}) -> Assessment {
   assess(scene.night(), on_equator("star", risen, "1,,"))
@@ -81,7 +81,7 @@ test "the limit is what spoils the last chance, and not what spoils the most min
   scene = Scene { ridges: "0,50", moon_risen: -24.0 }
   galaxy = on_equator("galaxy", 30.0, "9,10,")
   expect assess(scene.night(), galaxy).unmet().condition == :moonlight
-  expect assess(Scene { ..scene, percent_lit: 0.0 }.night(), galaxy).rating == :worthwhile
+  expect assess(Scene { ..scene, percent_lit: barely_lit }.night(), galaxy).rating == :worthwhile
 }
 
 test "the moon isn't blamed for an object that's too faint anyway" {

@@ -88,6 +88,12 @@ pub fn Horizontal.angle_to(self, other: Horizontal) -> F64 {
   cosine.clamp(-1.0, 1.0).acos().to_degrees()  // Rounding can take the cosine just past 1.
 }
 
+// The geometry is the same whichever plane the angles are measured from.
+pub fn Equatorial.angle_to(self, other: Equatorial) -> F64 {
+  here = Horizontal { altitude: @dec, azimuth: @ra }
+  here.angle_to(Horizontal { altitude: other.dec, azimuth: other.ra })
+}
+
 // Returns how far in azimuth a disc that's centered here reaches to each side. That grows as the
 // disc climbs, and one that covers the zenith reaches all the way around.
 pub fn Horizontal.half_width(self, radius: F64) -> Distance {

@@ -97,3 +97,34 @@ test "a moon table in fractions is refused, unless the moon is nearly new anyway
     expect evening_of("2027-01-09").stdout.contains("Crab Nebula     20:25-21:30  35 mm (40x)\n")
   })
 }
+
+fn change_setting(from: Str, to: Str) {
+  settings = read_file("example/lodge.json") else panic("the example has settings")
+  write_file("example/lodge.json", settings.replace(from, to))
+}
+
+fn write_catalog(row: Str) {
+  write_file("example/catalog.csv", "name,kind,ra,dec,magnitude,size_arcmin,width_arcmin\n{row}\n")
+}
+
+test "on a summit, Venus waits until the sun is a degree below all of the skyline" with scenarios {
+  with_example(() => {
+    change_setting(`"max_sun_altitude": -8`, `"max_sun_altitude": -1`)
+    write_catalog("Venus,planet,22:00:00,-13:00,-4.2,0.4,")
+    dusk = "example --date 2027-01-08 --from 17:00 --to 19:00 --guests 12"
+    for outline in ["0,-3", "0,-3\n180,5\n240,5\n300,5"] {
+      write_file("example/horizon.csv", "azimuth,altitude\n{outline}\n")
+      expect run_command(dusk).stdout.contains(
+        "why each isn't a showpiece\nVenus  17:46-19:00  14 mm (100x)  "
+          + "not dark enough: leaves only 5 minutes at a stretch, 17:46-17:51\n"
+      )
+    }
+
+    write_file("example/horizon.csv", "azimuth,altitude\n0,0\n")
+    expect run_command(dusk).stdout.contains("Venus  17:31-19:00")
+
+    write_file("example/horizon.csv", "azimuth,altitude\n0,-3\n")
+    list = run_command("example --date 2027-01-08 --from 17:00 --to 17:45 --guests 2").stdout
+    expect list.contains("SKIP (1)\nVenus  not dark enough: ")
+  })
+}

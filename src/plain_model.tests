@@ -283,6 +283,7 @@ fn Trial.conditions_met(self, wanted: Standard, minute: Int, slack: F64) -> Int 
   glow += sky.twilight_glow(object.altitude, sun.altitude)
   in_twilight = @to_spare(wanted, eyepiece, object.altitude, glow)
   if thresholds.max_sun_altitude - sun.altitude < slack { return 6 }
+  if @ridges.any(point => point.altitude - 1.0 - sun.altitude < slack) { return 6 }
   if min(in_twilight.0, in_twilight.1) < slack { return 6 }
   if -0.83 - moon.altitude > slack { return 9 }
 

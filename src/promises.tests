@@ -5,7 +5,9 @@ import zone
 import ./almanac { MoonRow, MoonTable, SunRow, SunTable }
 import ./angles { Declination, RightAscension }
 import ./catalog { SkyObject }
-import ./fixtures { Scene, barely_lit, between, equator_lodge, ridge_height, risen_by, start }
+import ./fixtures {
+  Scene, barely_lit, between, equator_lodge, on_equator, ridge_height, risen_by, start,
+}
 import ./horizon { Horizon, Point }
 import ./lodge { Guests, Lodge }
 import ./night { Night, Session }
@@ -152,6 +154,32 @@ test "so is every side of a large one, beside a cliff" {
   }
 
   expect split_nights >= 10
+}
+
+// At the equator, the sun sinks from altitude 0 at the start, or else rises to it at the end.
+test "a planet is shown just while the sun is low enough, and a degree below the whole outline" {
+  var rng = random.new(1), kept_by_outline = 0
+  for _ in 0..300 {
+    var ridges = "", lowest = 90.0
+    for _ in 0..=rng.below(6) {
+      (azimuth, altitude) = (between(edit rng, 0.0, 360.0), between(edit rng, -9.0, 12.0))
+      ridges.add("{azimuth},{altitude}\n")
+      lowest = min(lowest, altitude)
+    }
+
+    (max_sun_altitude, is_dusk) = (between(edit rng, -6.0, -1.0), rng.below(2) == 0)
+    thresholds = lodge.Thresholds { ..equator_lodge.thresholds, max_sun_altitude }
+    site = Lodge { ..equator_lodge, thresholds }
+    scene = Scene { lodge: site, ridges, sun_risen: if is_dusk { 180.0 } else { -30.08214 } }
+    windows = assess(scene.night(), on_equator("planet", 70.0, "-8,0.5,")).windows
+
+    wait = (max(-max_sun_altitude, 1.0 - lowest) / 0.2506845).ceil().to_int_clamped(0, 120)
+    expect windows.map(window => (window.first, window.last))
+      == [if is_dusk { (wait, 120) } else { (0, 120 - wait) }]
+    if lowest - 1.0 < max_sun_altitude { kept_by_outline += 1 }
+  }
+
+  expect 100 <= kept_by_outline <= 200
 }
 
 test "a moon table with a fuller moon never improves a rating" {

@@ -87,6 +87,13 @@ pub fn assess(night: Night, object: SkyObject) -> Assessment {
     }
   }
 
+  // No guest is at the eyepiece while the sun could be in view, in any direction.
+  claim every window in result.windows {
+    every minute in window.first..=window.last {
+      hides_the_sun(night.horizon, night.lights[minute].sun_altitude)
+    }
+  }
+
   // There's time to set up, and then for every guest's turn.
   claim every window in result.windows {
     (window.last - window.first - pace.setup_minutes) * 60
@@ -183,6 +190,10 @@ pub spec fn is_in_the_open(sample: Sample, outline: Horizon, rules: Rules) -> Bo
       rules.clears(sample.direction.altitude, outline.altitude_at(azimuth))
     }
   }
+}
+
+pub spec fn hides_the_sun(outline: Horizon, sun_altitude: F64) -> Bool {
+  every azimuth: Bearing { sun_altitude <= outline.altitude_at(azimuth) - 1.0 }
 }
 
 pub spec fn earned(night: Night, object: SkyObject, track: [Sample]) -> Rating {

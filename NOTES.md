@@ -15,8 +15,6 @@
 - Should there be a least `min_moon_distance`? Any value is obeyed, from center to center. At 0, a
   bright star right behind the moon is a showpiece, and the model's sky is hardly brighter at 1
   degree from the moon than at 5. A floor would prevent both, but rule out a planet beside the moon.
-- Should the sun also have to be below the outline? Only `max_sun_altitude` counts. With that at -1,
-  on a summit whose skyline is at -3, Venus is recommended while the sun is still in view nearby.
 - Should an open cluster go by its stars, and a double by its glare? A cluster counts as one star of
   its whole magnitude, so the dim NGC 188 is a showpiece at the example lodge. A double's brighter
   star is ignored, so Sirius B is worthwhile there. Either would need another column in the catalog.
@@ -33,6 +31,8 @@
    Each such window is reported once, at its full length.
 6. The limiting condition is one that really holds the object back. The moon is never blamed for an
    object that would miss the list anyway.
+7. Nothing is recommended at a minute when the sun is less than a degree below any part of the
+   outline.
 
 ## Other rules
 - Both ends of a window are sampled, so 20 minutes take 21 good samples. The group's time is rounded

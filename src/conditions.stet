@@ -1,5 +1,6 @@
 // The conditions that an object has to meet at each minute.
 import ./catalog { SkyObject }
+import ./horizon { Horizon }
 import ./lodge { Lodge, Standard }
 import ./night { Sample }
 import ./optics { Eyepiece, Fit }
@@ -18,9 +19,13 @@ pub type Condition =
   | moonlight      // Nor does the moon's glow on top of that.
   | moon_distance  // The moon is down, or far enough away.
 
+// The sun's center has to be this many degrees below all of the outline, to protect guests' eyes.
+const sun_clearance = 1.0
+
 // What one object needs in order to meet one of the guide's standards.
 pub type Criteria {
   pub readonly lodge: Lodge,
+  pub readonly lowest_ridge: F64,  // The altitude of the whole outline's lowest point.
   pub readonly standard: Standard,
   pub readonly object: SkyObject,
   pub readonly fit: Fit,
@@ -28,11 +33,22 @@ pub type Criteria {
   claim rules.is_best_fit(@fit, @object, @lodge.telescope, @standard.framing)
 
 pub spec fn Criteria.rules(self) -> Rules {
-  Rules { lodge: @lodge, standard: @standard, object: @object }
+  Rules { lodge: @lodge, lowest_ridge: @lowest_ridge, standard: @standard, object: @object }
 }
 
-pub fn Criteria.new(lodge: Lodge, standard: Standard, object: SkyObject) -> Criteria {
-  Criteria { lodge, standard, object, fit: lodge.telescope.fit(object, standard.framing) }
+pub fn Criteria.new(
+  lodge: Lodge,
+  outline: Horizon,
+  standard: Standard,
+  object: SkyObject,
+) -> Criteria {
+  Criteria {
+    lodge,
+    lowest_ridge: outline.lowest_altitude,
+    standard,
+    object,
+    fit: lodge.telescope.fit(object, standard.framing),
+  }
 }
 
 pub fn Criteria.eyepiece(self) -> Eyepiece? {
@@ -54,6 +70,7 @@ pub fn Criteria.meets(self, condition: Condition, sample: Sample) -> Bool {
     :brightness => @is_bright_enough(altitude, sample.night_glow)
     :contrast => @stands_out(altitude, sample.night_glow)
     :twilight => sample.sun_altitude <= thresholds.max_sun_altitude
+      and sample.sun_altitude <= @lowest_ridge - sun_clearance
       and @shows_against(altitude, sample.moonless_glow())
     :moonlight => @shows_against(altitude, sample.total_glow())
     :moon_distance => (sample.moon_distance else return true) >= thresholds.min_moon_distance

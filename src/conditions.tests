@@ -2,9 +2,9 @@ import ./fixtures { Scene, on_equator }
 
 // Returns what keeps the object from being worthwhile at the start of the scene.
 fn first_obstacle(kind: Str, risen: F64, looks: Str, scene: Scene = Scene {}) -> Condition? {
-  object = on_equator(kind, risen, looks)
-  criteria = Criteria(scene.lodge, scene.lodge.thresholds.worthwhile, object)
-  criteria.obstacle(scene.night().track(object)[0])
+  (night, object) = (scene.night(), on_equator(kind, risen, looks))
+  criteria = Criteria(night.lodge, night.horizon, night.lodge.thresholds.worthwhile, object)
+  criteria.obstacle(night.track(object)[0])
 }
 
 test "an object has to be up, and as high as the guide wants" {

@@ -10,13 +10,15 @@ Point is csv.Csv
 
 // The points are sorted, each at its own azimuth. The last one is repeated a turn earlier and the
 // first a turn later, so that every azimuth from 0 to 360 lies between two of them.
-pub type Horizon { corners: List<Corner> }
+pub type Horizon { corners: List<Corner>, internal readonly lowest_altitude: Elevation }
   claim @corners.size >= 2
     and @corners[0].azimuth < 0.0
     and @corners[@corners.size - 1].azimuth >= 360.0
   claim every later in 0..@corners.size {
     every earlier in 0..later { @corners[earlier].azimuth < @corners[later].azimuth }
   }
+  claim every corner in @corners { @lowest_altitude <= corner.altitude }
+  claim any corner in @corners { @lowest_altitude == corner.altitude }
 
 type Unwound = F64 where -360.0 <= it <= 720.0
 data Corner { azimuth: Unwound, altitude: Elevation }
@@ -62,7 +64,8 @@ pub fn Horizon.new(points: [Point]) -> Horizon fails BadOutline {
   prove first.azimuth + 360.0 >= 360.0 and last.azimuth - 360.0 < 0.0
   corners.insert(0, Corner { ..last, azimuth: last.azimuth - 360.0 })
   corners.push(Corner { ..first, azimuth: first.azimuth + 360.0 })
-  Horizon { corners }
+  lowest = corners.min_by(corner => corner.altitude) else panic("there are corners")
+  Horizon { corners, lowest_altitude: lowest.altitude }
 }
 
 spec fn Horizon.has_corner_at(self, point: Point) -> Bool {
@@ -87,6 +90,7 @@ pub fn Horizon.altitude_at(self, azimuth: Bearing) -> F64 {
   spec left = @corners[@corner_after(azimuth) - 1]
   spec right = @corners[@corner_after(azimuth)]
   claim min(left.altitude, right.altitude) <= result <= max(left.altitude, right.altitude)
+  claim @lowest_altitude <= result
   claim never panics
 
   after = @corner_after(azimuth)

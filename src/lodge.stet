@@ -27,7 +27,7 @@ pub type Height = F64 where 0.0 <= it <= 90.0, "must be 0 to 90 degrees"
 pub type Margin = F64 where 0.0 <= it <= 30.0, "must be 0 to 30 magnitudes"
 pub type Contrast = F64 where -30.0 <= it <= 30.0, "must be -30 to 30 magnitudes"
 
-// At -1 the sun's top edge is below a level horizon. From a summit, it may still be in view.
+// At -1 the sun's top edge is below a level horizon. A low outline asks for more.
 pub type SunAltitude = F64 where -90.0 <= it <= -1.0, "must be -90 to -1 degrees"
 
 pub data Thresholds {

@@ -127,6 +127,10 @@ pub fn Night.track(self, object: SkyObject) -> List<Sample> {
     )
   }
 
+  claim every minute, sample in result {
+    identical(sample.sun_altitude, @lights[minute].sun_altitude)
+  }
+
   claim every sample in result { sample.has_highest_ridge(@horizon, object) }
 
   path = path_of(object, @lodge.location, @session)

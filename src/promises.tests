@@ -170,12 +170,13 @@ test "a planet is shown just while the sun is low enough, and a degree below the
     (max_sun_altitude, is_dusk) = (between(edit rng, -6.0, -1.0), rng.below(2) == 0)
     thresholds = lodge.Thresholds { ..equator_lodge.thresholds, max_sun_altitude }
     site = Lodge { ..equator_lodge, thresholds }
-    scene = Scene { lodge: site, ridges, sun_risen: if is_dusk { 180.0 } else { -30.08214 } }
-    windows = assess(scene.night(), on_equator("planet", 70.0, "-8,0.5,")).windows
+    tonight = Scene { lodge: site, ridges, sun_risen: if is_dusk { 180.0 } else { -30.0 } }.night()
+    windows = assess(tonight, on_equator("planet", 70.0, "-8,0.5,")).windows
+    for minute, lit in tonight.lights {
+      expect windows.any(window => window.first <= minute <= window.last)
+        == (lit.sun_altitude <= max_sun_altitude and lit.sun_altitude <= lowest - 1.0)
+    }
 
-    wait = (max(-max_sun_altitude, 1.0 - lowest) / 0.2506845).ceil().to_int_clamped(0, 120)
-    expect windows.map(window => (window.first, window.last))
-      == [if is_dusk { (wait, 120) } else { (0, 120 - wait) }]
     if lowest - 1.0 < max_sun_altitude { kept_by_outline += 1 }
   }
 

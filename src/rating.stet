@@ -35,6 +35,7 @@ pub fn criteria_for(night: Night, object: SkyObject, rating: Rating) -> Criteria
   thresholds = night.lodge.thresholds
   Criteria(
     night.lodge,
+    night.horizon,
     if rating == :showpiece { thresholds.showpiece } else { thresholds.worthwhile },
     object,
   )
@@ -137,6 +138,7 @@ pub fn assess(night: Night, object: SkyObject) -> Assessment {
   shortfall = match sift(showpiece, track, minutes) {
     :windows(windows) => {
       proof clear_windows_keep_the_rules(showpiece, track, windows)
+      proof clear_windows_hide_the_sun(showpiece, night, track, windows)
       proof clear_windows_are_in_the_open(
         showpiece,
         rules_for(night, object, :showpiece),
@@ -153,6 +155,7 @@ pub fn assess(night: Night, object: SkyObject) -> Assessment {
   match sift(worthwhile, track, minutes) {
     :windows(windows) => {
       proof clear_windows_keep_the_rules(worthwhile, track, windows)
+      proof clear_windows_hide_the_sun(worthwhile, night, track, windows)
 
       // As for a showpiece, clearing each sample's ridge clears all of the outline under it.
       proof clear_windows_are_in_the_open(
@@ -174,7 +177,7 @@ pub spec fn rules_for(night: Night, object: SkyObject, rating: Rating) -> Rules 
     :worthwhile | :skip => night.lodge.thresholds.worthwhile
   }
 
-  Rules { lodge: night.lodge, standard, object }
+  Rules { lodge: night.lodge, lowest_ridge: night.horizon.lowest_altitude, standard, object }
 }
 
 pub spec fn is_safe(sample: Sample) -> Bool {
@@ -193,6 +196,7 @@ pub spec fn is_in_the_open(sample: Sample, outline: Horizon, rules: Rules) -> Bo
 }
 
 pub spec fn hides_the_sun(outline: Horizon, sun_altitude: F64) -> Bool {
+  opaque
   every azimuth: Bearing { sun_altitude <= outline.altitude_at(azimuth) - 1.0 }
 }
 

@@ -9,7 +9,7 @@ import ./night { Sample }
 import ./optics { Eyepiece, Fit, Framing, Telescope }
 
 // One object, held to one of a lodge's standards.
-pub spec data Rules { lodge: Lodge, standard: Standard, object: SkyObject }
+pub spec data Rules { lodge: Lodge, lowest_ridge: F64, standard: Standard, object: SkyObject }
 
 pub spec fn Rules.are_kept(self, eyepiece: Eyepiece, sample: Sample) -> Bool {
   is_framed(@object, @lodge.telescope, eyepiece, @standard.framing)
@@ -26,8 +26,9 @@ pub spec fn Rules.allow(self, condition: Condition, fit: Fit, sample: Sample) ->
     :eyepiece => fit is :fits(_)
     :brightness => @has_margin(fit, altitude, sample.night_glow)
     :contrast => @has_contrast(altitude, sample.night_glow)
-    :twilight =>
-      sample.sun_altitude <= thresholds.max_sun_altitude and @shows(fit, altitude, moonless)
+    :twilight => sample.sun_altitude <= thresholds.max_sun_altitude
+      and sample.sun_altitude <= @lowest_ridge - 1.0
+      and @shows(fit, altitude, moonless)
     :moonlight => @shows(fit, altitude, moonless + sample.moon_glow)
     :moon_distance => match sample.moon_distance {
       some(distance) => distance >= thresholds.min_moon_distance

@@ -63,3 +63,37 @@ proof fn lower_ridge_is_cleared(rules: Rules, altitude: F64, lower: F64, higher:
   prove lower + clearance <= higher + clearance
   prove 0.0 <= (rules.object.size else 0.0) / 120.0 <= 90.0
 }
+
+proof fn clear_windows_hide_the_sun(
+  criteria: Criteria,
+  night: Night,
+  track: [Sample],
+  windows: [Run],
+) {
+  require criteria.lowest_ridge == night.horizon.lowest_altitude, track.size == night.lights.size
+  require every minute, sample in track {
+    identical(sample.sun_altitude, night.lights[minute].sun_altitude)
+  }
+
+  require every window in windows { is_clear(criteria, track, window.first, window.last) }
+
+  claim every window in windows {
+    every minute in window.first..=window.last {
+      hides_the_sun(night.horizon, night.lights[minute].sun_altitude)
+    }
+  }
+
+  prove every sample in track {
+    if criteria.meets(:twilight, sample) { hides_the_sun(night.horizon, sample.sun_altitude) }
+  } by {
+    lowest_point_hides_the_sun(night.horizon, sample.sun_altitude)
+  }
+}
+
+proof fn lowest_point_hides_the_sun(outline: Horizon, sun_altitude: F64) {
+  claim if sun_altitude <= outline.lowest_altitude - 1.0 { hides_the_sun(outline, sun_altitude) }
+
+  prove every azimuth: Bearing {
+    outline.lowest_altitude - 1.0 <= outline.altitude_at(azimuth) - 1.0
+  }
+}

@@ -128,3 +128,20 @@ test "on a summit, Venus waits until the sun is a degree below all of the skylin
     expect list.contains("SKIP (1)\nVenus  not dark enough: ")
   })
 }
+
+test "no min_moon_distance lets a star behind the moon be recommended" with scenarios {
+  with_example(() => {
+    distance = each("0", "0.99", "1")
+    change_setting(`"min_moon_distance": 10`, `"min_moon_distance": ` + distance)
+    write_catalog("Star,star,04:36:00,+26:48,1,,")
+    answer = run_command("example --date 2027-01-18 --from 19:45 --to 20:15 --guests 12")
+    if distance == "1" {
+      expect answer.stdout.ends_with(
+        "SKIP (1)\nStar  too near the moon: 0.0° away at 20:15, needs 1.0°\n"
+      )
+    } else {
+      expect answer
+        == refusal(`lodge.json: "thresholds.min_moon_distance": must be 1 to 180 degrees`)
+    }
+  })
+}

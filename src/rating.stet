@@ -76,7 +76,8 @@ pub fn assess(night: Night, object: SkyObject) -> Assessment {
     rules.is_best_fit(:fits(eyepiece), object, night.lodge.telescope, framing)
   }
 
-  // The object is never behind a ridge, and the sun is a degree down, whatever the thresholds are.
+  // Whatever the thresholds are, the object is never behind a ridge or the moon, and the sun is a
+  // degree down.
   claim every window in result.windows {
     every minute in window.first..=window.last { is_safe(samples[minute]) }
   }
@@ -184,6 +185,7 @@ pub spec fn is_safe(sample: Sample) -> Bool {
   sample.direction.altitude > sample.ridge_altitude
     and sample.direction.altitude > 0.0
     and sample.sun_altitude <= -1.0
+    and if sample.moon_distance is some(distance) { distance >= 1.0 }
 }
 
 pub spec fn is_in_the_open(sample: Sample, outline: Horizon, rules: Rules) -> Bool {

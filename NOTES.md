@@ -12,9 +12,6 @@
 - What makes a moon "brighter"? It's taken to mean more fully lit, in the same place. The moon's
   changing distance and its eclipses are ignored.
 - Is the moon itself something to show? It isn't rated, since catalog objects stay fixed all session.
-- Should there be a least `min_moon_distance`? Any value is obeyed, from center to center. At 0, a
-  bright star right behind the moon is a showpiece, and the model's sky is hardly brighter at 1
-  degree from the moon than at 5. A floor would prevent both, but rule out a planet beside the moon.
 - Should an open cluster go by its stars, and a double by its glare? A cluster counts as one star of
   its whole magnitude, so the dim NGC 188 is a showpiece at the example lodge. A double's brighter
   star is ignored, so Sirius B is worthwhile there. Either would need another column in the catalog.

@@ -64,7 +64,7 @@ it's up or not. Any other value is trusted, so you can ask what a brighter or di
 | `setup_minutes`, `seconds_per_guest` | A window has to hold the setup and then every guest's turn. |
 | `ridge_clearance` | The gap between the object's lower edge and the highest ridge under any part of it. |
 | `max_sun_altitude` | How far the sun has to be down. It's -1 or lower. To protect guests' eyes, the sun's center also has to be a degree below the outline's lowest point, in whatever direction that lies. Otherwise it's "not dark enough". |
-| `min_moon_distance` | How far the object has to be from the moon, while that's up. |
+| `min_moon_distance` | How far the object has to be from the moon while that's up, from center to center. It's 1 or more. |
 
 `worthwhile` and `showpiece` each have these thresholds too, and `showpiece` can't ask for less:
 
@@ -105,7 +105,8 @@ and take as given what was calculated for each: the positions, the object's widt
 the moon is up and how far away, the sky's glow, and how much glow an object can stand.
 src/rules.stet says what each threshold means.
 - At every minute of a window, the object's lower edge clears the outline by `ridge_clearance` at
-  every azimuth that it spans. Its center is above the horizon.
+  every azimuth that it spans. Its center is above the horizon, and at least a degree from the
+  center of a moon that's up.
 - At every minute of a window, the sun's center is at least a degree below a level horizon, and
   below every part of the outline.
 - Each of the guide's points is a corner of that outline, at its own azimuth and altitude.

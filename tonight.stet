@@ -125,6 +125,7 @@ pub type Contrast = lodge.Contrast
 pub type Guests = lodge.Guests
 pub type Height = lodge.Height
 pub type Margin = lodge.Margin
+pub type MoonDistance = lodge.MoonDistance
 pub type SunAltitude = lodge.SunAltitude
 pub type TurnSeconds = lodge.TurnSeconds
 pub type ApparentArcminutes = optics.ApparentArcminutes

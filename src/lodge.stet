@@ -2,7 +2,7 @@
 import json { Json }
 import ./light { Sky }
 import ./optics { Framing, Telescope }
-import ./sphere { Distance, Location }
+import ./sphere { Location }
 
 pub data Lodge {
   location: Location,
@@ -30,10 +30,13 @@ pub type Contrast = F64 where -30.0 <= it <= 30.0, "must be -30 to 30 magnitudes
 // At -1 the sun's top edge is below a level horizon. A low outline asks for more.
 pub type SunAltitude = F64 where -90.0 <= it <= -1.0, "must be -90 to -1 degrees"
 
+// Any less could let an object be behind the moon. This still allows a planet beside it.
+pub type MoonDistance = F64 where 1.0 <= it <= 180.0, "must be 1 to 180 degrees"
+
 pub data Thresholds {
   ridge_clearance: Height,  // The gap between a ridge and the object's lower edge.
   max_sun_altitude: SunAltitude,
-  min_moon_distance: Distance,
+  min_moon_distance: MoonDistance,
   worthwhile: Standard,
   showpiece: Standard,
 } where showpiece.is_as_strict_as(worthwhile), "showpiece can't ask for less than worthwhile does"

@@ -74,7 +74,7 @@ fn any_lodge(edit rng: random.Rng) -> Lodge {
     thresholds: Thresholds {
       ridge_clearance: between(edit rng, 0.0, 4.0),
       max_sun_altitude: between(edit rng, -18.0, -1.0),
-      min_moon_distance: between(edit rng, 0.0, 50.0),
+      min_moon_distance: between(edit rng, 1.0, 50.0),
       worthwhile: any_standard(edit rng, 0.0),
       showpiece: any_standard(edit rng, 1.0),
     },

@@ -3,6 +3,7 @@ import server/scenarios { CommandResult, read_file, run_command, start_command, 
 
 const example = embed "../../example/"
 const new_moon_list: Str = embed "../../test/new_moon.out"
+const full_moon_list: Str = embed "../../test/full_moon.out"
 
 const new_moon = "example --date 2027-01-08 --from 18:30 --to 21:30 --guests 12"
 
@@ -143,5 +144,32 @@ test "no min_moon_distance lets a star behind the moon be recommended" with scen
       expect answer
         == refusal(`lodge.json: "thresholds.min_moon_distance": must be 1 to 180 degrees`)
     }
+  })
+}
+
+test "a stretch that's behind a ridge says so" with scenarios {
+  with_example(() => {
+    expect evening_of("2027-01-22") == CommandResult { stdout: full_moon_list }
+  })
+}
+
+test "so does one that twilight spoils only at first" with scenarios {
+  with_example(() => {
+    list = run_command("example --date 2027-01-08 --from 18:00 --to 21:30 --guests 50").stdout
+    expect list.lines().has(
+      "M15                not clear of the ridge: leaves only 54 minutes at a stretch, 18:00-18:54"
+        + "; also not dark enough"
+    )
+  })
+}
+
+test "a worthwhile object's stretch is held to what a showpiece needs" with scenarios {
+  with_example(() => {
+    expect evening_of("2027-01-05").stdout
+      .lines()
+      .has(
+        "M81     18:39-21:30  35 mm (40x)  too low: leaves only 12 minutes at a stretch, 21:18-21:30"
+          + "; also too diffuse, even with no moon"
+      )
   })
 }

@@ -128,6 +128,7 @@ data Verdict {
   windows: List<Run> = [],
   limit: Condition? = none,
   longest_run: Run? = none,
+  also: Condition? = none,
 }
 
 fn Trial.library_verdict(self) -> Verdict {
@@ -148,7 +149,7 @@ fn Trial.library_verdict(self) -> Verdict {
   found = rating.assess(tonight, @object)
   verdict = Verdict { rating: found.rating, eyepiece: found.eyepiece?.name, windows: found.windows }
   some(:unmet(unmet)) = found.limit else return verdict
-  Verdict { ..verdict, limit: unmet.condition, longest_run: unmet.longest_run }
+  Verdict { ..verdict, limit: unmet.condition, longest_run: unmet.longest_run, also: unmet.also }
 }
 
 // Precession is 27 years at the yearly rates of 2000, which is good to a few thousandths of a
@@ -309,6 +310,15 @@ fn stretches(met: [Int], count: Int) -> List<Run> {
   found
 }
 
+fn first_to_fail(met: [Int], stretch: Run?) -> Condition? {
+  run = try stretch
+  for index, condition in conditions_in_order {
+    if met[run.first..run.last + 1].any(count => count <= index) { return condition }
+  }
+
+  none
+}
+
 fn Trial.has_time(self, run: Run) -> Bool {
   pace = @site.pace
   (run.last - run.first) * 60
@@ -337,6 +347,7 @@ fn Trial.model_verdict(self, slack: F64) -> Verdict {
     while stretches(met, count).any(run => @has_time(run)) { count += 1 }
     verdict.limit = conditions_in_order[count - 1]
     verdict.longest_run = stretches(met, count).max_by(run => run.last - run.first)
+    verdict.also = first_to_fail(met, verdict.longest_run)
   }
 
   verdict

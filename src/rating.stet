@@ -125,6 +125,11 @@ pub fn assess(night: Night, object: SkyObject) -> Assessment {
     unmet.has_true_evidence(criteria_missed(night, object, result.rating), samples)
   }
 
+  // The time that a limit leaves is either usable, or comes with what else spoils it.
+  claim if result.limit is some(:unmet(unmet)) {
+    unmet.tells_what_else_fails(criteria_missed(night, object, result.rating), samples)
+  }
+
   // The moon is never blamed for an object that would fall short anyway.
   claim if result.limit is some(limit) and limit.blames_the_moon() {
     sieve.has_window_but_for_the_moon(

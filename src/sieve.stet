@@ -18,6 +18,10 @@ pub data Unmet {
   condition: Condition,
   longest_run: Run?,  // The most that's left once this condition is applied.
 
+  // The first later condition that fails at some minute of that run. If there's a run and this is
+  // none, a smaller group could use it.
+  also: Condition?,
+
   // An example: of the minutes at which this is the obstacle, the one with the object highest.
   minute: Size,
   sample: Sample,
@@ -37,6 +41,7 @@ pub fn sift(criteria: Criteria, track: [Sample], minutes: Size) -> Outcome {
 
   claim if result is :limited(limit) { limit.is_true_of(criteria, track, minutes) }
   claim if result is :limited(:unmet(unmet)) { unmet.has_true_evidence(criteria, track) }
+  claim if result is :limited(:unmet(unmet)) { unmet.tells_what_else_fails(criteria, track) }
   claim if result is :limited(limit) and limit.blames_the_moon() {
     has_window_but_for_the_moon(criteria, track, minutes)
   }
@@ -56,7 +61,7 @@ pub fn sift(criteria: Criteria, track: [Sample], minutes: Size) -> Outcome {
   minute = highest_blocked(track, obstacles, condition)
   longest_run = longest_past(obstacles, condition)
   proof longest_tells(criteria, track, obstacles, longest_run, Int(condition) + 1)
-  :limited(:unmet(Unmet { condition, longest_run, minute, sample: track[minute] }))
+  :limited(:unmet(Unmet { condition, longest_run, also: none, minute, sample: track[minute] }))
 }
 
 fn limiting_condition(obstacles: [Condition?], minutes: Size) -> Condition {
@@ -171,6 +176,16 @@ internal spec fn Unmet.has_true_evidence(self, criteria: Criteria, track: [Sampl
         not (other.direction.altitude > @sample.direction.altitude)
       }
     }
+}
+
+// A run with no `also` meets every condition throughout. An `also` comes after the limit and fails
+// somewhere in the run, and no condition before it does.
+internal spec fn Unmet.tells_what_else_fails(self, criteria: Criteria, track: [Sample]) -> Bool {
+  run = @longest_run else return @also is none
+  also = @also else return is_clear(criteria, track, run.first, run.last)
+  Int(also) > Int(@condition)
+    and run_meets(criteria, track, run.first, run.last, Int(also))
+    and any minute in run.first..=run.last { not criteria.meets(also, track[minute]) }
 }
 
 // No longer run meets the first `count` conditions. There's none only if no minute meets them.

@@ -15,9 +15,6 @@
 - Should an open cluster go by its stars, and a double by its glare? A cluster counts as one star of
   its whole magnitude, so the dim NGC 188 is a showpiece at the example lodge. A double's brighter
   star is ignored, so Sirius B is worthwhile there. Either would need another column in the catalog.
-- Should a limit name every condition that fails? Only the first is named, so the time that it
-  "leaves" may be no use either. On 22 January the example's Ring Nebula is left 8 minutes by the
-  horizon, and is behind a ridge for all of them.
 
 ## Rules that must always hold
 1. An object that's even partly behind a ridge is never recommended at that time.
@@ -30,6 +27,8 @@
    object that would miss the list anyway.
 7. Nothing is recommended at a minute when the sun is less than a degree below any part of the
    outline.
+8. A stretch that's given with no "also" meets, at every sampled minute, every condition of the
+   rating that was missed. An "also" names a condition that really fails in it.
 
 ## Other rules
 - Both ends of a window are sampled, so 20 minutes take 21 good samples. The group's time is rounded
@@ -40,6 +39,8 @@
   applied in the order horizon, ridge, altitude, eyepiece, brightness, contrast, twilight, moonlight
   and distance from the moon. The one named is the first that leaves no run long enough, and later
   ones may fail too.
+- Rule 6 is about the limit. An "also" only says what spoils the stretch, so it may name the moon for
+  an object that something else keeps off the list.
 - A minute's ridge is the highest that any part of the object passes, from the minute before to the
   minute after. The object counts as a disc as wide as its long axis, and its lowest point has to
   clear that ridge, even one that's only under its side.

@@ -33,6 +33,10 @@ Stephan's Quintet  too faint for the telescope: magnitude 12.6, 54.6° up at 18:
 Omega Centauri     below the horizon: -52.9° at best
 ```
 
+If a later condition spoils any sampled minute of the stretch that's left, the reason ends with the
+first that does, as in `18:30-18:38; also not clear of the ridge`. With no "also", the stretch meets
+every condition, and is only too short.
+
 Try `--date 2027-01-22` for a full moon. Times are the lodge's own, and `--to` may be after midnight.
 The command exits with 2 for input that it can't use, and with 3 if it couldn't print the list.
 
@@ -96,8 +100,9 @@ pub fn show(site: Lodge, ridges: Horizon, sun: SunTable, moon: MoonTable, sessio
 }
 ```
 
-`tonight.explain` puts a limit into words, and `tonight.write_list` writes the whole list. The
-conditions are in src/conditions.stet, and NOTES.md has the finer rules.
+`tonight.explain` puts a limit into words, and `tonight.write_list` writes the whole list. To do
+without the words, read an `Unmet` limit's `condition`, `longest_run` and `also`. The conditions are
+in src/conditions.stet, and NOTES.md has the finer rules.
 
 ## What's proved, and what isn't
 These are proved of every assessment that `tonight.assess` returns. They speak of sampled minutes,
@@ -120,13 +125,15 @@ src/rules.stet says what each threshold means.
   Every stretch that's long enough for that rating is reported, at its full length, in order and
   once.
 - Everything but a showpiece has a limit. Either the session is too short, or the conditions before
-  the limiting one leave enough time, and adding that one doesn't. The moon is only blamed if all
+  the limiting one leave enough time, and adding that one doesn't. The moon is only the limit if all
   the other conditions leave enough time.
 - A limit's run is the longest that's left. Its example is a real minute of the object's track, and
   of those where that condition is the first to fail, it's the one with the object highest.
-- If two moon tables differ only in that some rows of one are more fully lit, no object rates higher
-  with that one. This starts from the rows once they're read, and covers sorting and interpolating
-  them, the phase curve and floating-point rounding.
+- A limit's run with no `also` meets every condition of the rating that was missed, at every minute.
+  Otherwise `also` is the first condition that fails at some minute of it.
+- If two moon tables are both accepted, and differ only in that some rows of one are more fully lit,
+  no object rates higher with that one. This starts from the rows once they're read, and covers
+  sorting and interpolating them, the phase curve and floating-point rounding.
 
 These are only tested:
 - Positions, against Meeus's worked examples, and the model of light, against published figures.

@@ -64,7 +64,8 @@ pub fn explain(night: Night, object: SkyObject, assessment: Assessment, clock: Z
   problem = problem_with(unmet.condition)
   if unmet.longest_run is some(run) {
     best = span(night.session, run, clock)
-    return "{problem}: leaves only {in_minutes(run.minutes())} at a stretch, {best}"
+    also = if unmet.also is some(condition) { "; also {problem_with(condition)}" } else { "" }
+    return "{problem}: leaves only {in_minutes(run.minutes())} at a stretch, {best}{also}"
   }
 
   time = time_of_day(night.session, unmet.minute, clock)

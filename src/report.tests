@@ -73,6 +73,16 @@ test "a reason about time says how much is left" {
   expect reason("star", 60.0, "1,,") is none
 }
 
+test "of the conditions that also spoil that time, the first is named" {
+  moonlit = Scene { moon_risen: -12.0 }
+  stretch = "too low: leaves only 12 minutes at a stretch, 21:48-22:00"
+  expect reason("star", -17.0, "1,,", moonlit) == "{stretch}; also too near the moon"
+
+  // The moon spoils every minute. Dusk spoils only the first few, and dawn only the last.
+  expect reason("star", -17.0, "1,,", Scene { ..moonlit, sun_risen: each(158.0, -35.0) })
+    == "{stretch}; also not dark enough"
+}
+
 test "objects are listed by rating, and then by how soon they're lost" {
   objects = [("Below", -40.0), ("High", 60.0), ("Rising", -5.0), ("Sinking\n", 140.0)].map(
     ((name, risen)) => SkyObject { ..on_equator("star", risen, "1,,"), name }

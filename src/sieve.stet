@@ -19,7 +19,7 @@ pub data Unmet {
   longest_run: Run?,  // The most that's left once this condition is applied.
 
   // The first later condition that fails at some minute of that run. If there's a run and this is
-  // none, a smaller group could use it.
+  // none, the run is only too short.
   also: Condition?,
 
   // An example: of the minutes at which this is the obstacle, the one with the object highest.
@@ -61,7 +61,8 @@ pub fn sift(criteria: Criteria, track: [Sample], minutes: Size) -> Outcome {
   minute = highest_blocked(track, obstacles, condition)
   longest_run = longest_past(obstacles, condition)
   proof longest_tells(criteria, track, obstacles, longest_run, Int(condition) + 1)
-  :limited(:unmet(Unmet { condition, longest_run, also: none, minute, sample: track[minute] }))
+  also = if longest_run is some(run) { first_obstacle_in(obstacles, run) } else { none }
+  :limited(:unmet(Unmet { condition, longest_run, also, minute, sample: track[minute] }))
 }
 
 fn limiting_condition(obstacles: [Condition?], minutes: Size) -> Condition {
@@ -91,6 +92,19 @@ fn longest_past(obstacles: [Condition?], condition: Condition) -> Run? {
 
   usable = obstacles.map(obstacle => gets_past(obstacle, condition))
   runs.lasting(usable, 0).max_by(run => run.minutes())
+}
+
+// Goes by the order of the conditions, and not of the minutes.
+fn first_obstacle_in(obstacles: [Condition?], run: Run) -> Condition? {
+  require run.first <= run.last < obstacles.size
+
+  claim every minute in run.first..=run.last {
+    if obstacles[minute] is some(obstacle) { result is some(first) and Int(first) <= Int(obstacle) }
+  }
+
+  claim result is none or any minute in run.first..=run.last { obstacles[minute] == result }
+
+  Condition.all.first_where(condition => obstacles[run.first..run.last + 1].has(condition))
 }
 
 fn highest_blocked(track: [Sample], obstacles: [Condition?], condition: Condition) -> Size {

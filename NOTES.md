@@ -1,26 +1,14 @@
 # Notes
 
 ## Open questions
-- Should a nebula's bright core count? Contrast goes by the mean brightness over the catalog's size,
-  which is cautious: the Orion Nebula is a skip at full moon, though its core still shows. For now,
-  the guide can list a core as an object of its own.
-- Should `ridge_clearance` also keep an object away from a cliff's side? It's taken as a gap above
-  the ridge, so beside a cliff the object only has to be wholly in view. If an outline's azimuths
-  are rough, the guide can draw the cliff a little wider.
-- What form do the guide's sun and moon tables take? They're read as an almanac's right ascension
-  and declination, which serve any site, and not as altitude and azimuth.
-- What makes a moon "brighter"? It's taken to mean more fully lit, in the same place. The moon's
-  changing distance and its eclipses are ignored.
-- Is the moon itself something to show? It isn't rated, since catalog objects stay fixed all session.
-- Should an open cluster go by its stars, and a double by its glare? A cluster counts as one star of
-  its whole magnitude, so the dim NGC 188 is a showpiece at the example lodge. A double's brighter
-  star is ignored, so Sirius B is worthwhile there. Either would need another column in the catalog.
+None.
 
 ## Rules that must always hold
 1. An object that's even partly behind a ridge is never recommended at that time.
 2. Every sampled minute of a reported window meets all the conditions, through the named eyepiece.
 3. A reported window is long enough for the whole group.
-4. A brighter moon never improves a rating.
+4. Between any two moon tables that are accepted, the brighter moon never improves a rating. A
+   brighter moon is one that's more fully lit, in the same place.
 5. An object that has a good enough window is never left off the list, or rated lower than it earned.
    Each such window is reported once, at its full length.
 6. The limiting condition is one that really holds the object back. The moon is never blamed for an
@@ -44,6 +32,8 @@
 - A minute's ridge is the highest that any part of the object passes, from the minute before to the
   minute after. The object counts as a disc as wide as its long axis, and its lowest point has to
   clear that ridge, even one that's only under its side.
+- `ridge_clearance` is a gap above the ridge. Beside a cliff, the object only has to be wholly in
+  view, so if an outline's azimuths are rough, the guide draws the cliff a little wider.
 - Refraction isn't counted in an object's favor, and nothing whose center is below altitude 0 is
   shown, even from a summit.
 - A moon behind a ridge still lights the sky, and objects still have to keep their distance from it.

@@ -53,8 +53,9 @@ ignored.
 | sun.csv | `time`, `ra` and `dec`, in rows at most 10 days apart. |
 | moon.csv | `time`, `ra`, `dec` and `percent_lit` (0 to 100), in rows at most 2 days apart. |
 
-Positions are geocentric J2000. Write `ra` as `05:35:17`, `5.588h` or `83.82d`, `dec` as `-05:23:28`
-or `-5.391`, and `time` as `2027-01-08T00:00:00Z` or with another offset.
+Positions are geocentric J2000 right ascension and declination, never altitude and azimuth. Write
+`ra` as `05:35:17`, `5.588h` or `83.82d`, `dec` as `-05:23:28` or `-5.391`, and `time` as
+`2027-01-08T00:00:00Z` or with another offset.
 
 A `percent_lit` in fractions from 0 to 1 would make a full moon new. So a session is refused if, at
 any sampled minute, the moon is at most 1 percent lit and more than 30 degrees from the sun, whether
@@ -79,6 +80,15 @@ it's up or not. Any other value is trusted, so you can ask what a brighter or di
 | `min_contrast` | How many magnitudes brighter than the sky a globular, a nebula or a galaxy has to be, averaged over its area. It's usually negative, since a glow shows even when it's fainter than the sky. |
 | `max_percent_of_field` | How much of the eyepiece's width it may fill. |
 | `min_apparent_size_arcmin`, `min_apparent_split_arcmin` | The least for its size, or a double's separation, times the magnification. |
+
+## Limits
+- **Dim open clusters and very unequal doubles rate too well.** A cluster goes by its whole
+  magnitude, as if it were one star, and the glare of a double's brighter star is ignored. So check
+  objects such as NGC 188 and Sirius B by eye before you promise them.
+- Contrast goes by an object's mean brightness, so the Orion Nebula is a skip at full moon, though
+  its core still shows. List a bright core as an object of its own.
+- The moon itself isn't rated. Its light goes by its place and how fully it's lit, and not by its
+  changing distance or by eclipses.
 
 ## The library
 Add it to a project with `stet add DIR lodge/tonight`, where DIR is this folder. tonight.stet lists

@@ -27,8 +27,8 @@ None.
   applied in the order horizon, ridge, altitude, eyepiece, brightness, contrast, twilight, moonlight
   and distance from the moon. The one named is the first that leaves no run long enough, and later
   ones may fail too.
-- Rule 6 is about the limit. An "also" only says what spoils the stretch, so it may name the moon for
-  an object that something else keeps off the list.
+- Rule 6 is about the limit. An "also" only says what spoils the stretch, so it may name the moon
+  for an object that something else keeps off the list.
 - A minute's ridge is the highest that any part of the object passes, from the minute before to the
   minute after. The object counts as a disc as wide as its long axis, and its lowest point has to
   clear that ridge, even one that's only under its side.

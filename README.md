@@ -122,12 +122,12 @@ src/rules.stet says what each threshold means.
 - At every minute of a window, the object's lower edge clears the outline by `ridge_clearance` at
   every azimuth that it spans. Its center is above the horizon, and at least a degree from the
   center of a moon that's up.
-- At every minute of a window, the sun's center is at least a degree below a level horizon, and
-  below every part of the outline.
+- At every minute of a window, the sun's center is at least a degree below a level horizon, and at
+  least a degree below every part of the outline.
 - Each of the guide's points is a corner of that outline, at its own azimuth and altitude.
 - Every minute of a window keeps each of the guide's thresholds for that rating, through the
   eyepiece that's named. No condition asks for more than its threshold does, except that the ridge
-  is the highest nearby, as NOTES.md says, and that the sun has to be below the outline.
+  is the highest nearby, as NOTES.md says, and that the sun has to be that far below the outline.
 - That eyepiece is one of the lodge's. Of those that frame the object, it wastes the least light,
   and then has the lowest power.
 - Every window has time for the setup and for every guest's turn, and ends within the session.

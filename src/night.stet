@@ -30,7 +30,7 @@ pub type Night {
   // Both the start and the end of the session are sampled.
   claim @lights.size == @session.minutes() + 1
 
-// Fails unless both tables cover the whole session, or if the moon's seems to be in fractions.
+// Fails if either table doesn't cover the whole session, or the moon is too dim for its place.
 pub fn Night.new(
   take lodge: Lodge,
   take horizon: Horizon,

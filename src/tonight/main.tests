@@ -165,11 +165,9 @@ test "so does one that twilight spoils only at first" with scenarios {
 
 test "a worthwhile object's stretch is held to what a showpiece needs" with scenarios {
   with_example(() => {
-    expect evening_of("2027-01-05").stdout
-      .lines()
-      .has(
-        "M81     18:39-21:30  35 mm (40x)  too low: leaves only 12 minutes at a stretch, 21:18-21:30"
-          + "; also too diffuse, even with no moon"
-      )
+    expect evening_of("2027-01-05").stdout.contains(
+      "M81     18:39-21:30  35 mm (40x)  too low: leaves only 12 minutes at a stretch, 21:18-21:30"
+        + "; also too diffuse, even with no moon\n"
+    )
   })
 }

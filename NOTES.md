@@ -17,6 +17,12 @@ None.
    outline.
 8. A stretch that's given with no "also" meets, at every sampled minute, every condition of the
    rating that was missed. An "also" names a condition that really fails in it.
+9. Every slot of a running order lies within a window of its object, has time for the whole group,
+   and overlaps neither another slot nor the break. No object comes twice, and no skip or omitted
+   object comes at all.
+10. Unless a running order has as many objects as were asked for, no other that isn't omitted would
+    fit with them, however they were rearranged.
+11. A must-see is left out only if it can't fit with the earlier must-sees that were kept.
 
 ## Other rules
 - Both ends of a window are sampled, so 20 minutes take 21 good samples. The group's time is rounded
@@ -45,3 +51,11 @@ None.
 - When the clocks change, a time that comes twice means the first, and a skipped one is refused.
 - Within a rating, the object whose last window closes soonest is listed first. Ties and skips keep
   the catalog's order.
+- Either time of a break is on the next day if it's earlier than the session's start. A time that
+  comes twice means the first, even if only the second is within the session.
+- A break keeps its exact times, even between two sampled minutes. Its line is printed even if no
+  slot comes after it, or there are no slots at all.
+- A must-see that's left out takes none of the N places, and doesn't count toward its kind. Its
+  "no room in" gives its windows as the list does, with nothing cut out for the break.
+- An object's highest minute is taken over the whole session, even outside its windows or in the
+  break. If several minutes are equally high, it's the first.

@@ -1,0 +1,83 @@
+// Fits objects into slots of one length, at one telescope.
+//
+// An object may have several windows, so no simple order, such as by closing time, always finds a
+// fit. The search covers every order instead, by working out one time for each subset of them.
+import ./subsets { Position, Subset }
+
+// An object is known by its row, which is its position in the catalog.
+pub data Timetable {
+  minutes: Size,  // The length of the session.
+  slot_length: Size,
+  can_start: List<List<Bool>>,  // Whether each row's slot may start at each sampled minute.
+}
+
+pub data Turn { row: Size, start: Size }
+
+// Gives a turn to each of these rows, which have to fit. Each starts as early as it can while the
+// rest still fit after it, and a tie goes to the row that's given first.
+pub fn Timetable.arrange(self, rows: [Size]) -> List<Turn> {
+  deadlines = @latest_starts(rows)
+  var turns = List<Turn>(), waiting = subsets.all_of(rows.size), now: Size = 0
+  for _ in 0..rows.size {
+    (position, start) = @next_turn(rows, deadlines, waiting, now) else panic("the rows fit")
+    turns.push(Turn { row: rows[position], start })
+    waiting = subsets.without(waiting, position)
+    now = start + @slot_length
+  }
+
+  turns
+}
+
+fn Timetable.next_turn(
+  self,
+  rows: [Size],
+  deadlines: [Size?],
+  waiting: Subset,
+  now: Size,
+) -> (Position, Size)? {
+  var best: (Position, Size)? = none
+  for position, row in rows {
+    if not subsets.has(waiting, position) { continue }
+    start = @first_start(row, now) else continue
+    deadline = deadlines[subsets.without(waiting, position)] else continue
+    if start + @slot_length > deadline { continue }
+    if best is some((_, soonest)) and soonest <= start { continue }
+    best = (position, start)
+  }
+
+  best
+}
+
+// For each subset of the rows, returns the latest that its first slot can start, or none if it
+// doesn't fit.
+fn Timetable.latest_starts(self, rows: [Size]) -> List<Size?> {
+  var latest: List<Size?> = [@minutes]
+  for subset in 1..subsets.all_of(rows.size) + 1 {
+    latest.push(@latest_start(rows, subset, latest))
+  }
+
+  latest
+}
+
+// Tries each member as the first, given the answers for the smaller subsets.
+fn Timetable.latest_start(self, rows: [Size], subset: Subset, latest: [Size?]) -> Size? {
+  var best: Size? = none
+  for position, row in rows {
+    if not subsets.has(subset, position) { continue }
+    deadline = latest[subsets.without(subset, position)] else continue
+    start = @last_start(row, deadline) else continue
+    best = max(start, best else start)
+  }
+
+  best
+}
+
+fn Timetable.first_start(self, row: Size, from: Size) -> Size? {
+  from + try @can_start[row][from..].find(true)
+}
+
+// Returns the start of the row's last slot that ends by the deadline.
+fn Timetable.last_start(self, row: Size, deadline: Size) -> Size? {
+  if deadline < @slot_length { return none }
+  @can_start[row][..deadline - @slot_length + 1].find_last_where(can => can)
+}

@@ -12,3 +12,5 @@ pub fn all_of(count: Count) -> Subset { (1 << count) - 1 }
 pub fn has(subset: Subset, position: Position) -> Bool { (subset & (1 << position)) != 0 }
 
 pub fn without(subset: Subset, position: Position) -> Subset { subset & ~(1 << position) }
+
+pub fn difference(subset: Subset, removed: Subset) -> Subset { subset & ~removed }

@@ -13,6 +13,29 @@ pub data Timetable {
 
 pub data Turn { row: Size, start: Size }
 
+// Returns whether one more slot could start at each minute, with these rows arranged around it. One
+// search thus answers for every object in the catalog.
+pub fn Timetable.room_beside(self, rows: [Size]) -> List<Bool> {
+  (ends, deadlines) = (@earliest_ends(rows), @latest_starts(rows))
+  all = subsets.all_of(rows.size)
+  var room = List.filled(@minutes + 1, false)
+  for earlier in 0..all + 1 {
+    from = ends[earlier] else continue
+    deadline = deadlines[subsets.difference(all, earlier)] else continue
+    for start in from..deadline - @slot_length + 1 { room[start] = true }
+  }
+
+  room
+}
+
+pub fn Timetable.fits_in(self, room: [Bool], row: Size) -> Bool {
+  for minute, can in @can_start[row] {
+    if can and room[minute] { return true }
+  }
+
+  false
+}
+
 // Gives a turn to each of these rows, which have to fit. Each starts as early as it can while the
 // rest still fit after it, and a tie goes to the row that's given first.
 pub fn Timetable.arrange(self, rows: [Size]) -> List<Turn> {
@@ -67,6 +90,30 @@ fn Timetable.latest_start(self, rows: [Size], subset: Subset, latest: [Size?]) -
     deadline = latest[subsets.without(subset, position)] else continue
     start = @last_start(row, deadline) else continue
     best = max(start, best else start)
+  }
+
+  best
+}
+
+// For each subset of the rows, returns the earliest that its last slot can end, or none if it
+// doesn't fit.
+fn Timetable.earliest_ends(self, rows: [Size]) -> List<Size?> {
+  var earliest: List<Size?> = [0]
+  for subset in 1..subsets.all_of(rows.size) + 1 {
+    earliest.push(@earliest_end(rows, subset, earliest))
+  }
+
+  earliest
+}
+
+// Tries each member as the last, given the answers for the smaller subsets.
+fn Timetable.earliest_end(self, rows: [Size], subset: Subset, earliest: [Size?]) -> Size? {
+  var best: Size? = none
+  for position, row in rows {
+    if not subsets.has(subset, position) { continue }
+    from = earliest[subsets.without(subset, position)] else continue
+    end = (@first_start(row, from) else continue) + @slot_length
+    best = min(end, best else end)
   }
 
   best

@@ -17,6 +17,7 @@ import ./src/local_time
 import ./src/lodge
 import ./src/night
 import ./src/optics
+import ./src/plan
 import ./src/rating
 import ./src/report
 import ./src/runs
@@ -35,6 +36,11 @@ pub fn explain(evening: Night, object: SkyObject, assessment: Assessment, clock:
 // Lists the objects by rating, with times in this zone.
 pub fn write_list(evening: Night, objects: [SkyObject], clock: Zone) -> Text {
   report.write(evening, objects, clock)
+}
+
+// Chooses what to show, and gives each object a slot.
+pub fn make_plan(evening: Night, objects: [SkyObject], max_objects: PlanSize) -> Plan {
+  plan.make(evening, objects, max_objects)
 }
 
 // Returns the lodge's time zone.
@@ -106,6 +112,10 @@ pub type Condition = conditions.Condition
 pub type Sample = night.Sample
 pub type Horizontal = sphere.Horizontal
 
+// A running order.
+pub type Plan = plan.Plan
+pub type Slot = plan.Slot
+
 // Why an input is refused.
 pub type MissingColumn = sheets.MissingColumn
 pub type BadOutline = horizon.BadOutline
@@ -134,6 +144,7 @@ pub type FieldDegrees = optics.FieldDegrees
 pub type FieldPercent = optics.FieldPercent
 pub type Magnification = optics.Magnification
 pub type Millimeters = optics.Millimeters
+pub type PlanSize = plan.PlanSize
 pub type Bearing = sphere.Bearing
 pub type Distance = sphere.Distance
 pub type Elevation = sphere.Elevation

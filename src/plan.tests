@@ -1,0 +1,38 @@
+import ./fixtures { Scene, on_equator }
+
+// It's a showpiece from 30 to 150 degrees after it rises, and moves a degree in four minutes.
+fn star(name: Str, risen: F64) -> SkyObject {
+  SkyObject { ..on_equator("star", risen, "1,,"), name }
+}
+
+fn cluster(name: Str, risen: F64) -> SkyObject {
+  SkyObject { ..on_equator("cluster", risen, "1,10,"), name }
+}
+
+// Plans two hours, in slots of 20 minutes.
+fn order(objects: [SkyObject], max_objects: PlanSize) -> Text {
+  slots = make(Scene {}.night(), objects, max_objects).slots
+  slots.map(slot => "{objects[slot.row].name} {slot.time.first}-{slot.time.last}").join(", ")
+}
+
+test "a new kind is chosen first, then a showpiece, and then the earliest in the catalog" {
+  objects = [star("Low", 0.1), star("A", 50.0), star("B", 50.0), cluster("Cluster", 0.1)]
+  expect order(objects, 1) == "A 0-20"
+  expect order(objects, 2) == "A 0-20, Cluster 40-60"
+  expect order(objects, 3) == "A 0-20, B 20-40, Cluster 40-60"
+  expect order(objects, 12) == "A 0-20, B 20-40, Low 40-60, Cluster 60-80"
+}
+
+test "the object that's highest soonest goes first" {
+  expect order([star("Rising", 40.0), star("Overhead", 80.0), star("Sinking", 100.0)], 3)
+    == "Sinking 0-20, Overhead 20-40, Rising 40-60"
+}
+
+test "slots fill the session to its last minute" {
+  expect order(List.filled(7, star("A", 50.0)), 12)
+    == "A 0-20, A 20-40, A 40-60, A 60-80, A 80-100, A 100-120"
+}
+
+test "a catalog with nothing to show gets no slots" {
+  expect order([], 12) == "" and order([star("Below", -40.0)], 12) == ""
+}

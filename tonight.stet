@@ -20,6 +20,7 @@ import ./src/optics
 import ./src/plan
 import ./src/rating
 import ./src/report
+import ./src/request
 import ./src/runs
 import ./src/sheets
 import ./src/sieve
@@ -39,8 +40,9 @@ pub fn write_list(evening: Night, objects: [SkyObject], clock: Zone) -> Text {
 }
 
 // Chooses what to show, and gives each object a slot.
-pub fn make_plan(evening: Night, objects: [SkyObject], max_objects: PlanSize) -> Plan {
-  plan.make(evening, objects, max_objects)
+pub fn make_plan(evening: Night, objects: [SkyObject], wanted: PlanRequest) -> Plan
+    fails BadRequest {
+  plan.make(evening, objects, wanted)
 }
 
 // Returns the lodge's time zone.
@@ -113,8 +115,10 @@ pub type Sample = night.Sample
 pub type Horizontal = sphere.Horizontal
 
 // A running order.
+pub type PlanRequest = request.PlanRequest
 pub type Plan = plan.Plan
 pub type Slot = plan.Slot
+pub type LeftOut = plan.LeftOut
 
 // Why an input is refused.
 pub type MissingColumn = sheets.MissingColumn
@@ -122,6 +126,7 @@ pub type BadOutline = horizon.BadOutline
 pub type BadTable = almanac.BadTable
 pub type Body = almanac.Body
 pub type BadTime = local_time.BadTime
+pub type BadRequest = request.BadRequest
 
 // What the fields of those types may hold.
 pub type Percent = almanac.Percent
@@ -144,7 +149,7 @@ pub type FieldDegrees = optics.FieldDegrees
 pub type FieldPercent = optics.FieldPercent
 pub type Magnification = optics.Magnification
 pub type Millimeters = optics.Millimeters
-pub type PlanSize = plan.PlanSize
+pub type PlanSize = request.PlanSize
 pub type Bearing = sphere.Bearing
 pub type Distance = sphere.Distance
 pub type Elevation = sphere.Elevation

@@ -2,10 +2,9 @@
 import ./catalog { SkyObject }
 import ./night { Night }
 import ./rating { Assessment }
+import ./request { NamedRows, PlanRequest, PlanSize }
 import ./runs { Run }
 import ./timetable { Timetable }
-
-pub type PlanSize = Int where 1 <= it <= 12, "must be 1 to 12"
 
 // One object's time at the telescope.
 pub data Slot {
@@ -14,11 +13,16 @@ pub data Slot {
   assessment: Assessment,
 }
 
+// A must-see that has no slot. Either it's a skip, or there was no room in its windows.
+pub data LeftOut { row: Size, assessment: Assessment }
+
 pub data Plan {
-  slots: List<Slot>,  // In time order.
+  slots: List<Slot>,        // In time order.
+  left_out: List<LeftOut>,  // In the order given.
 }
 
-pub fn make(night: Night, objects: [SkyObject], max_objects: PlanSize) -> Plan {
+pub fn make(night: Night, objects: [SkyObject], wanted: PlanRequest) -> Plan {
+  named = wanted.rows_in(objects)
   assessments = objects.map(object => rating.assess(night, object))
   timetable = Timetable {
     minutes: night.session.minutes(),
@@ -26,10 +30,7 @@ pub fn make(night: Night, objects: [SkyObject], max_objects: PlanSize) -> Plan {
     can_start: assessments.map(assessment => possible_starts(night, assessment.windows)),
   }
 
-  var chosen = List<Size>()
-  while chosen.size < max_objects {
-    chosen.push(next_choice(timetable, objects, assessments, chosen) else break)
-  }
+  chosen = choose(timetable, objects, assessments, named, wanted.max_objects)
 
   // If several could start at once, a sinking object goes before a rising one.
   by_peak = chosen.map(row => (highest_minute(night, objects[row]), row)).sorted()
@@ -39,7 +40,10 @@ pub fn make(night: Night, objects: [SkyObject], max_objects: PlanSize) -> Plan {
     assessment: assessments[turn.row],
   })
 
-  Plan { slots }
+  left_out = named.must_see
+    .filter(row => not chosen.has(row))
+    .map(row => LeftOut { row, assessment: assessments[row] })
+  Plan { slots, left_out }
 }
 
 // Returns whether a slot that starts at each minute would lie within one window.
@@ -53,24 +57,40 @@ fn possible_starts(night: Night, windows: [Run]) -> List<Bool> {
   can_start
 }
 
-// Of the rows that fit with those chosen, prefers the kind that's been chosen least, then a
-// showpiece, and then the first.
-fn next_choice(
+// Returns rows that fit together. No times are fixed, so an earlier choice makes way for a later
+// one.
+fn choose(
   timetable: Timetable,
   objects: [SkyObject],
   assessments: [Assessment],
+  named: NamedRows,
+  max_objects: PlanSize,
+) -> List<Size> {
+  var chosen = List<Size>()
+  for row in named.must_see {
+    if timetable.fits_in(timetable.room_beside(chosen), row) { chosen.push(row) }
+  }
+
+  allowed = List.filled_by(objects.size, row => Size(row)).filter(row => not named.omitted.has(row))
+  while chosen.size < max_objects {
+    room = timetable.room_beside(chosen)
+    candidates = allowed.filter(row => not chosen.has(row) and timetable.fits_in(room, row))
+    best = candidates.min_by(row => rank(objects, assessments, chosen, row)) else break
+    chosen.push(best)
+  }
+
+  chosen
+}
+
+// The lowest is preferred: the kind that's been chosen least, then a showpiece, then the first row.
+fn rank(
+  objects: [SkyObject],
+  assessments: [Assessment],
   chosen: [Size],
-) -> Size? {
-  room = timetable.room_beside(chosen)
-  candidates = List
-    .filled_by(objects.size, row => row)
-    .filter(row => not chosen.has(row) and timetable.fits_in(room, row))
-  candidates.min_by(
-    row => (
-      chosen.count(other => objects[other].kind == objects[row].kind),
-      assessments[row].rating != :showpiece,
-    )
-  )
+  row: Size,
+) -> (Int, Bool, Size) {
+  of_its_kind = chosen.count(other => objects[other].kind == objects[row].kind)
+  (of_its_kind, assessments[row].rating != :showpiece, row)
 }
 
 fn highest_minute(night: Night, object: SkyObject) -> Int {

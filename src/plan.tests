@@ -10,9 +10,15 @@ fn cluster(name: Str, risen: F64) -> SkyObject {
 }
 
 // Plans two hours, in slots of 20 minutes.
-fn order(objects: [SkyObject], max_objects: PlanSize) -> Text {
-  slots = make(Scene {}.night(), objects, max_objects).slots
-  slots.map(slot => "{objects[slot.row].name} {slot.time.first}-{slot.time.last}").join(", ")
+fn order(
+  objects: [SkyObject],
+  max_objects: PlanSize,
+  must_see: [Text] = [],
+  omit: [Text] = [],
+) -> Text {
+  made = make(Scene {}.night(), objects, PlanRequest { max_objects, must_see, omit })
+  slots = made.slots.map(slot => "{objects[slot.row].name} {slot.time.first}-{slot.time.last}")
+  (slots + made.left_out.map(missed => "no {objects[missed.row].name}")).join(", ")
 }
 
 test "a new kind is chosen first, then a showpiece, and then the earliest in the catalog" {
@@ -35,4 +41,20 @@ test "slots fill the session to its last minute" {
 
 test "a catalog with nothing to show gets no slots" {
   expect order([], 12) == "" and order([star("Below", -40.0)], 12) == ""
+}
+
+test "of two must-sees that clash, the first is kept, and the other's place is filled" {
+  objects = [star("A", 144.0), star("B", 144.0), star("C", 50.0), star("Below", -40.0)]
+  expect order(objects, 2, ["B", "A"]) == "B 0-20, C 20-40, no A"
+  expect order(objects, 3, ["Below", "A", "B"]) == "A 0-20, C 20-40, no Below, no B"
+}
+
+test "a must-see counts toward its kind only if it's kept" {
+  objects = [star("A", 50.0), star("B", 50.0), cluster("C", 50.0), star("Below", -40.0)]
+  expect order(objects, 2, ["B"]) == "B 0-20, C 20-40"
+  expect order(objects + [cluster("D", 50.0)], 3, ["Below"]) == "A 0-20, B 20-40, C 40-60, no Below"
+}
+
+test "an omitted object stays out, even with room to spare" {
+  expect order([star("A", 50.0), star("B", 50.0)], 12, omit: ["A"]) == "B 0-20"
 }

@@ -54,6 +54,12 @@ pub fn session(clock: Zone, date: Date, from: TimeOfDay, to: TimeOfDay, guests: 
   local_time.session(clock, date, from, to, guests)
 }
 
+// Makes a PlanRequest's break. A time that's earlier than the session's start is on the next day.
+pub fn break_in(clock: Zone, evening: Session, from: TimeOfDay, to: TimeOfDay) -> Break
+    fails BadTime {
+  local_time.break_in(clock, evening, from, to)
+}
+
 // These five each read the text of one file in a lodge's folder, as README.md describes it.
 pub fn parse_lodge(text: Str) -> Lodge fails json.Error { lodge.parse(text) }
 
@@ -116,6 +122,7 @@ pub type Horizontal = sphere.Horizontal
 
 // A running order.
 pub type PlanRequest = request.PlanRequest
+pub type Break = request.Break
 pub type Plan = plan.Plan
 pub type Slot = plan.Slot
 pub type LeftOut = plan.LeftOut

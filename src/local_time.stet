@@ -1,9 +1,10 @@
-// Turns the times on the lodge's clocks into a session.
+// Turns the times on the lodge's clocks into a session, or a break in one.
 import time { Date, TimeOfDay }
 import tzdata
 import zone { LocalTime, Zone }
 import ./lodge { Guests, Lodge }
 import ./night { Session }
+import ./request { Break }
 
 pub type BadTime = unknown_zone(Text) | skipped(LocalTime) | past_calendar
 
@@ -23,13 +24,23 @@ pub fn clock_of(lodge: Lodge) -> Zone {
 
 // The session starts on `date`. If `to` is earlier than `from`, it ends on the next day.
 pub fn session(clock: Zone, date: Date, from: TimeOfDay, to: TimeOfDay, guests: Guests) -> Session {
-  days = if to.ms_since_midnight() < from.ms_since_midnight() { 1 } else { 0 }
-  end_date = date.plus_days(days) else fail BadTime.past_calendar
-  Session {
-    start: moment_of(clock, LocalTime { date, time: from }),
-    end: moment_of(clock, LocalTime { date: end_date, time: to }),
-    guests,
+  start = LocalTime { date, time: from }
+  end = at_or_after(start, to)
+  Session { start: moment_of(clock, start), end: moment_of(clock, end), guests }
+}
+
+// A time that's earlier than the session's start is on the next day.
+pub fn break_in(clock: Zone, evening: Session, from: TimeOfDay, to: TimeOfDay) -> Break {
+  opening = clock.to_local(evening.start)
+  Break {
+    start: moment_of(clock, at_or_after(opening, from)),
+    end: moment_of(clock, at_or_after(opening, to)),
   }
+}
+
+fn at_or_after(start: LocalTime, time: TimeOfDay) -> LocalTime {
+  days = if time < start.time { 1 } else { 0 }
+  LocalTime { date: start.date.plus_days(days) else fail BadTime.past_calendar, time }
 }
 
 fn moment_of(clock: Zone, local: LocalTime) -> Moment {

@@ -2,7 +2,7 @@
 import ./catalog { SkyObject }
 import ./night { Night }
 import ./rating { Assessment }
-import ./request { NamedRows, PlanRequest, PlanSize }
+import ./request { Break, NamedRows, PlanRequest, PlanSize }
 import ./runs { Run }
 import ./timetable { Timetable }
 
@@ -17,17 +17,22 @@ pub data Slot {
 pub data LeftOut { row: Size, assessment: Assessment }
 
 pub data Plan {
-  slots: List<Slot>,        // In time order.
+  slots: List<Slot>,  // In time order.
+  break_time: Break?,
   left_out: List<LeftOut>,  // In the order given.
 }
 
 pub fn make(night: Night, objects: [SkyObject], wanted: PlanRequest) -> Plan {
   named = wanted.rows_in(objects)
+  if wanted.break_time is some(pause) { pause.check_against(night.session) }
+
   assessments = objects.map(object => rating.assess(night, object))
   timetable = Timetable {
     minutes: night.session.minutes(),
     slot_length: night.minutes_needed(),
-    can_start: assessments.map(assessment => possible_starts(night, assessment.windows)),
+    can_start: assessments.map(
+      assessment => possible_starts(night, assessment.windows, wanted.break_time)
+    ),
   }
 
   chosen = choose(timetable, objects, assessments, named, wanted.max_objects)
@@ -43,18 +48,27 @@ pub fn make(night: Night, objects: [SkyObject], wanted: PlanRequest) -> Plan {
   left_out = named.must_see
     .filter(row => not chosen.has(row))
     .map(row => LeftOut { row, assessment: assessments[row] })
-  Plan { slots, left_out }
+  Plan { slots, break_time: wanted.break_time, left_out }
 }
 
-// Returns whether a slot that starts at each minute would lie within one window.
-fn possible_starts(night: Night, windows: [Run]) -> List<Bool> {
-  length = night.minutes_needed()
-  var can_start = List.filled(night.session.minutes() + 1, false)
+// Returns whether a slot that starts at each minute would lie within one window, clear of the
+// break.
+fn possible_starts(night: Night, windows: [Run], break_time: Break?) -> List<Bool> {
+  (session, length) = (night.session, night.minutes_needed())
+  var can_start = List.filled(session.minutes() + 1, false)
   for window in windows {
-    for start in window.first..window.last - length + 1 { can_start[start] = true }
+    for start in window.first..window.last - length + 1 {
+      can_start[start] =
+        is_clear_of(break_time, session.time_of(start), session.time_of(start + length))
+    }
   }
 
   can_start
+}
+
+fn is_clear_of(break_time: Break?, start: Moment, end: Moment) -> Bool {
+  pause = break_time else return true
+  end <= pause.start or pause.end <= start
 }
 
 // Returns rows that fit together. No times are fixed, so an earlier choice makes way for a later

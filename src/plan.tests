@@ -58,3 +58,23 @@ test "a must-see counts toward its kind only if it's kept" {
 test "an omitted object stays out, even with room to spare" {
   expect order([star("A", 50.0), star("B", 50.0)], 12, omit: ["A"]) == "B 0-20"
 }
+
+// The break's times are counted from the session's start.
+fn starts_around(from: Duration, to: Duration) -> List<Size> {
+  break_time = Break { start: fixtures.start + from, end: fixtures.start + to }
+  wanted = PlanRequest { max_objects: 12, break_time }
+  make(Scene {}.night(), List.filled(7, star("A", 50.0)), wanted).slots.map(slot => slot.time.first)
+}
+
+test "slots may touch the break, but not overlap it by a second" {
+  expect starts_around(40m, 60m) == [0, 20, 60, 80, 100]
+  expect starts_around(40m - 1s, 60m + 1s) == [0, 61, 81]
+  expect starts_around(30m + 10s, 30m + 20s) == [0, 31, 51, 71, 91]
+}
+
+test "a break may take the whole session, but no more, and has to take some of it" {
+  expect starts_around(0m, 120m) == []
+  expect starts_around(-1s, 10m) fails request.BadRequest.break_outside_session
+  expect starts_around(110m, 120m + 1s) fails request.BadRequest.break_outside_session
+  expect starts_around(10m, each(10m, 9m)) fails request.BadRequest.empty_break
+}

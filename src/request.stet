@@ -1,12 +1,17 @@
 // What the guide asks of a running order, and why that may be refused.
 import ./catalog { SkyObject }
+import ./night { Session }
 
 pub type PlanSize = Int where 1 <= it <= 12, "must be 1 to 12"
+
+// A time that no slot overlaps, though slots may touch its ends.
+pub data Break { start: Moment, end: Moment }
 
 pub data PlanRequest {
   max_objects: PlanSize,
   must_see: List<Text> = [],  // If they don't all fit, the earlier ones are kept.
   omit: List<Text> = [],
+  break_time: Break? = none,
 }
 
 pub type BadRequest =
@@ -14,6 +19,8 @@ pub type BadRequest =
   | unknown_name(Text)
   | ambiguous_name(Text)
   | repeated_name(Text)
+  | break_outside_session
+  | empty_break
 
 BadRequest is Shown {
   fn text(self) -> Text {
@@ -22,8 +29,16 @@ BadRequest is Shown {
       :unknown_name(name) => "no row of the catalog is named exactly \"{name}\""
       :ambiguous_name(name) => "more than one row of the catalog is named \"{name}\""
       :repeated_name(name) => "\"{name}\" is given twice, as a must-see or to omit"
+      :break_outside_session => "the break isn't wholly within the session"
+      :empty_break => "the break doesn't end after it starts"
     }
   }
+}
+
+internal fn Break.check_against(self, session: Session) {
+  is_within = [@start, @end].all(time => session.start <= time <= session.end)
+  if not is_within { fail BadRequest.break_outside_session }
+  if @end <= @start { fail BadRequest.empty_break }
 }
 
 // The positions in the catalog of the objects that a request names, in the order given.

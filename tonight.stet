@@ -45,6 +45,11 @@ pub fn make_plan(evening: Night, objects: [SkyObject], wanted: PlanRequest) -> P
   plan.make(evening, objects, wanted)
 }
 
+// Writes the running order of a plan that was made from this evening and these objects.
+pub fn write_plan(evening: Night, objects: [SkyObject], made: Plan, clock: Zone) -> Text {
+  report.write_plan(evening, objects, made, clock)
+}
+
 // Returns the lodge's time zone.
 pub fn clock_of(site: Lodge) -> Zone fails BadTime { local_time.clock_of(site) }
 

@@ -1,10 +1,11 @@
-// Puts assessments into words for the guide.
+// Puts assessments and plans into words for the guide.
 import unicode
 import zone { Zone }
 import ./catalog { SkyObject }
 import ./conditions { Condition, Criteria }
 import ./night { Night, Sample, Session }
-import ./optics { Misfit }
+import ./optics { Eyepiece, Misfit }
+import ./plan { LeftOut, Plan, Slot }
 import ./rating { Assessment, Rating }
 import ./runs { Run }
 
@@ -37,6 +38,27 @@ pub fn write(night: Night, objects: [SkyObject], clock: Zone) -> Text {
   text
 }
 
+// Writes the running order of a plan that was made from this night and these objects.
+pub fn write_plan(night: Night, objects: [SkyObject], made: Plan, clock: Zone) -> Text {
+  session = night.session
+  var rows = made.slots.map(slot => slot_row(night, objects[slot.row], slot, clock))
+  if made.break_time is some(pause) {
+    place = made.slots.count(slot => session.time_of(slot.time.first) < pause.start)
+    times = "{clock_time(session, pause.start, clock)}-{clock_time(session, pause.end, clock)}"
+    rows.insert(place, [times, "break"])
+  }
+
+  var text = heading(night, clock)
+  text.add("\nRUNNING ORDER ({made.slots.size})\n{unicode.format_table(rows, [])}")
+  if not made.left_out.is_empty() {
+    missed =
+      made.left_out.map(must_see => left_out_row(night, objects[must_see.row], must_see, clock))
+    text.add("\nMUST-SEES LEFT OUT ({missed.size})\n{unicode.format_table(missed, [])}")
+  }
+
+  text
+}
+
 fn heading(night: Night, clock: Zone) -> Text {
   session = night.session
   start = clock.format("%a %-d %b %Y, %H:%M %Z", session.start)
@@ -49,12 +71,37 @@ fn row(night: Night, entry: Entry, clock: Zone) -> List<Text> {
   assessment = entry.assessment
   var cells: List<Text> = [entry.object.name]
   if assessment.eyepiece is some(eyepiece) {
-    cells.push(assessment.windows.map(window => span(night.session, window, clock)).join(", "))
-    cells.push("{eyepiece.name} ({night.lodge.telescope.magnification(eyepiece).to_fixed(0)}x)")
+    cells.push(spans(night.session, assessment.windows, clock))
+    cells.push(with_power(night, eyepiece))
   }
 
   if explain(night, entry.object, assessment, clock) is some(reason) { cells.push(reason) }
   cells
+}
+
+fn slot_row(night: Night, object: SkyObject, slot: Slot, clock: Zone) -> List<Text> {
+  eyepiece = slot.assessment.eyepiece else panic("a skip gets no slot")
+  [
+    span(night.session, slot.time, clock),
+    object.name,
+    slot.assessment.rating.name,
+    with_power(night, eyepiece),
+  ]
+}
+
+fn left_out_row(night: Night, object: SkyObject, must_see: LeftOut, clock: Zone) -> List<Text> {
+  assessment = must_see.assessment
+  reason = if assessment.rating == :skip {
+    explain(night, object, assessment, clock) else panic("a skip has a limit")
+  } else {
+    "no room in {spans(night.session, assessment.windows, clock)}"
+  }
+
+  [object.name, reason]
+}
+
+fn with_power(night: Night, eyepiece: Eyepiece) -> Text {
+  "{eyepiece.name} ({night.lodge.telescope.magnification(eyepiece).to_fixed(0)}x)"
 }
 
 // Says what keeps the object from the next rating up. Returns none for a showpiece.
@@ -133,13 +180,20 @@ fn compass_point(azimuth: F64) -> Str {
 
 fn in_minutes(minutes: Int) -> Text { minutes.with_noun("minute", "minutes") }
 
+fn spans(session: Session, windows: [Run], clock: Zone) -> Text {
+  windows.map(window => span(session, window, clock)).join(", ")
+}
+
 fn span(session: Session, run: Run, clock: Zone) -> Text {
   "{time_of_day(session, run.first, clock)}-{time_of_day(session, run.last, clock)}"
 }
 
 fn time_of_day(session: Session, minute: Int, clock: Zone) -> Text {
+  clock_time(session, session.time_of(minute), clock)
+}
+
+fn clock_time(session: Session, time: Moment, clock: Zone) -> Text {
   clocks_change = clock.offset_at(session.start) != clock.offset_at(session.end)
-  time = session.time_of(minute)
 
   // If its seconds were dropped, a window would seem to open before it does.
   pattern = if clock.to_local(time).time.second == 0 { "%H:%M" } else { "%H:%M:%S" }

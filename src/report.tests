@@ -1,5 +1,6 @@
 import ./fixtures { Scene, on_equator }
 import ./lodge
+import ./request { Break, PlanRequest }
 
 fn reason(kind: Str, risen: F64, looks: Str, scene: Scene = Scene {}) -> Text? {
   (night, object) = (scene.night(), on_equator(kind, risen, looks))
@@ -128,4 +129,39 @@ test "a time has seconds, or its zone, only if it would mislead without them" {
   )
   session = Session { start: fixtures.moment(start), end: fixtures.moment(start) + 1h, guests: 1 }
   expect span(session, Run { first: 0, last: 60 }, denver) == expected
+}
+
+fn plan_among_spires(break_from: Duration, break_to: Duration) -> Text {
+  night = Scene { ridges: "343.99,0\n344,80\n344.01,0\n0,0\n5.99,0\n6,80\n6.01,0" }.night()
+  objects = [
+    fixtures.listed("Twice,star,{fixtures.risen_by(75.0)},40,1,,"),
+    fixtures.listed("Rising,star,{fixtures.risen_by(-5.0)},0,1,,"),
+    fixtures.listed("Low,star,{fixtures.risen_by(-40.0)},0,1,,"),
+  ]
+  break_time = Break { start: fixtures.start + break_from, end: fixtures.start + break_to }
+  wanted = PlanRequest { max_objects: 2, must_see: ["Low", "Twice"], break_time }
+  write_plan(night, objects, plan.make(night, objects, wanted), Zone.new_utc())
+}
+
+test "a plan gives the break's exact times, and every window of a must-see with no room" {
+  expect plan_among_spires(10m, 99m + 30s) == """
+    Sat 1 Jan 2000, 20:00 UTC to 22:00 UTC
+    Each object takes 20 minutes for 10 guests.
+
+    RUNNING ORDER (1)
+    20:10-21:39:30  break
+    21:40-22:00     Rising  worthwhile  40 mm (50x)
+
+    MUST-SEES LEFT OUT (2)
+    Low    below the horizon: -10.0° at best
+    Twice  no room in 20:00-20:38, 20:41-21:54
+
+    """
+}
+
+test "the break has its line even if no slot follows it" {
+  expect plan_among_spires(0m, 120m).contains("RUNNING ORDER (0)\n20:00-22:00  break\n\n")
+  expect plan_among_spires(20m, 120m).contains(
+    "RUNNING ORDER (1)\n20:00-20:20  Twice  showpiece  40 mm (50x)\n20:20-22:00  break\n\n"
+  )
 }

@@ -7,11 +7,15 @@ trap 'rm -rf "$work"' EXIT
 cd "$work"
 
 evening() {
-  "$PROGRAM" "$here/../example" --date "$1" --from 18:30 --to 21:30 --guests 12
+  "$PROGRAM" "$here/../example" --from 18:30 --to 21:30 --guests 12 --date "$@"
 }
 
 evening 2027-01-08 > out
 diff "$here/new_moon.out" out
+
+evening 2027-01-08 --plan 12 --must Pleiades --must Sirius --omit "Orion Nebula" \
+  --break 20:00-20:20 > out
+diff "$here/plan.out" out
 
 evening 2027-01-22 > out
 grep -q '^M33  *washed out by the moon' out

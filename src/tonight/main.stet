@@ -1,24 +1,57 @@
 // tonight FOLDER --date DATE --from HH:MM --to HH:MM --guests N
+//   [--plan N [--must NAME]... [--omit NAME]... [--break HH:MM-HH:MM]]
 //
-// Reads a lodge's files and prints the night's list. This is the only module that uses ports.
+// Reads a lodge's files and prints the night's list, or a running order. This is the only module
+// that uses ports.
 import cli
 import io
 import system
 import time { Date, TimeOfDay }
-import tonight { Guests, Night }
+import tonight { Guests, Night, PlanRequest, PlanSize }
 
 // Rates sky objects for an evening session. FOLDER holds lodge.json, catalog.csv, horizon.csv,
 // sun.csv and moon.csv.
 data Options {
   folder: cli.File,
-  date: Date,       // the day that the session starts, as 2027-01-08
-  from: TimeOfDay,  // when it starts, by the lodge's clocks
-  to: TimeOfDay,    // when it ends, which may be after midnight
-  guests: Guests,   // how many guests take a turn at each object
+  date: Date,            // the day that the session starts, as 2027-01-08
+  from: TimeOfDay,       // when it starts, by the lodge's clocks
+  to: TimeOfDay,         // when it ends, which may be after midnight
+  guests: Guests,        // how many guests take a turn at each object
+  plan: PlanSize?,       // print a running order of at most N objects, from 1 to 12
+  must_see: List<Text>,  // an object to plan first
+  omit: List<Text>,      // an object to keep out of the plan
+  breaks: Breaks,        // one time that the plan keeps free
 }
+  where plan is not none or must_see.is_empty(), "--must needs --plan",
+    plan is not none or omit.is_empty(), "--omit needs --plan",
+    plan is not none or breaks.is_empty(), "--break needs --plan"
 
 Options is cli.Cli {
-  folder as "FOLDER", date as "--date DATE", from as "--from HH:MM", to as "--to HH:MM"
+  folder as "FOLDER",
+  date as "--date DATE",
+  from as "--from HH:MM",
+  to as "--to HH:MM",
+  must_see as "--must NAME",
+  omit as "--omit NAME",
+  breaks as "--break HH:MM-HH:MM"
+}
+
+// This is a list so that a second break is refused. It would otherwise replace the first.
+type Breaks = List<TimeSpan> where it.size <= 1, "can only be given once"
+
+data TimeSpan { from: TimeOfDay, to: TimeOfDay }
+
+TimeSpan is Shown {
+  fn text(self) -> Text { "{@from}-{@to}" }
+}
+
+TimeSpan is FromText {
+  misfit = "must be two times, as in 20:00-20:20"
+
+  fn read(text: Str) -> TimeSpan? {
+    (from, to) = text.cut('-')
+    TimeSpan { from: try TimeOfDay.parse(from), to: try TimeOfDay.parse(try to) }
+  }
 }
 
 data BadFile { name: Text, problem: Text }
@@ -42,15 +75,34 @@ fn list_for(options: Options) -> Text {
 
   clock = tonight.clock_of(site)
   session = tonight.session(clock, options.date, options.from, options.to, options.guests)
-  tonight.write_list(Night(site, ridges, sun, moon, session), objects, clock)
+  night = Night(site, ridges, sun, moon, session)
+  max_objects = options.plan else return tonight.write_list(night, objects, clock)
+
+  break_time =
+    options.breaks.first().map(span => tonight.break_in(clock, session, span.from, span.to))
+  wanted = PlanRequest { max_objects, must_see: options.must_see, omit: options.omit, break_time }
+  tonight.write_plan(night, objects, tonight.make_plan(night, objects, wanted), clock)
 }
 
 fn complain(exit_code: u8, message: Str) -> u8 {
   io.report(exit_code, "tonight: {system.unquoted_line(message)}")
 }
 
+// std/cli would say that --break can be repeated, as it does of every list.
+fn print_help(asked: cli.Error) -> u8 {
+  for line in asked.help.map(line => "{line}") {
+    is_break = line.trim().starts_with("--break")
+    Console.print(if is_break { line.trim_suffix(" (can be repeated)") } else { line })
+  }
+
+  0
+}
+
 fn main() -> u8 {
-  options = cli.read<Options>("tonight") catch e { return cli.report(e) }
+  options = cli.read<Options>("tonight", prints_help: false) catch e {
+    return if e.reason == :help { print_help(e) } else { cli.report(e) }
+  }
+
   list = list_for(options) catch e { return complain(2, "{e}") }
   io.with_stdout(print => print(list)) catch e { return complain(3, "the list is incomplete: {e}") }
   0

@@ -4,6 +4,7 @@ import server/scenarios { CommandResult, read_file, run_command, start_command, 
 const example = embed "../../example/"
 const new_moon_list: Str = embed "../../test/new_moon.out"
 const full_moon_list: Str = embed "../../test/full_moon.out"
+const running_order: Str = embed "../../test/plan.out"
 
 const new_moon = "example --date 2027-01-08 --from 18:30 --to 21:30 --guests 12"
 
@@ -169,5 +170,173 @@ test "a worthwhile object's stretch is held to what a showpiece needs" with scen
       "M81     18:39-21:30  35 mm (40x)  too low: leaves only 12 minutes at a stretch, 21:18-21:30"
         + "; also too diffuse, even with no moon\n"
     )
+  })
+}
+
+test "a running order has its slots, the break and the must-sees left out" with scenarios {
+  with_example(() => {
+    options = `--plan 12 --must Pleiades --must Sirius --omit "Orion Nebula" --break 20:00-20:20`
+    expect run_command("{new_moon} {options}") == CommandResult { stdout: running_order }
+  })
+}
+
+// Returns the first two columns of each line below the heading.
+fn planned(options: Str, session: Str = new_moon) -> List<Text> {
+  answer = run_command("{session} {options}")
+  expect answer.exit_code == 0 and answer.stderr == ""
+  answer.stdout.lines()[3..].map(line => {
+    cells = line.split_text("  ").map(cell => copy cell.trim()).filter(cell => not cell.is_empty())
+    cells.first_items(2).join(" ")
+  })
+}
+
+test "a plan fills the evening from its start, and waits for what's still rising" with scenarios {
+  with_example(() => {
+    expect planned("--plan 12") == [
+      "RUNNING ORDER (7)",
+      "18:30-18:53 M15",
+      "18:53-19:16 M33",
+      "19:16-19:39 Almach",
+      "19:39-20:02 Double Cluster",
+      "20:02-20:25 Orion Nebula",
+      "20:25-20:48 Sirius",
+      "20:48-21:11 Crab Nebula",
+    ]
+    expect planned("--plan 3") == [
+      "RUNNING ORDER (3)",
+      "18:30-18:53 Almach",
+      "18:53-19:16 Double Cluster",
+      "19:22-19:45 Orion Nebula",
+    ]
+  })
+}
+
+test "the first must-see makes way for the second" with scenarios {
+  with_example(() => {
+    expect planned(`--plan 2 --must "Double Cluster" --must M15`)
+      == ["RUNNING ORDER (2)", "18:30-18:53 M15", "18:53-19:16 Double Cluster"]
+  })
+}
+
+test "a break that starts a minute sooner costs M15 its place" with scenarios {
+  with_example(() => {
+    ring = "Ring Nebula not clear of the ridge: 10.8° up in the NW at 18:30, needs 28.6°"
+    expect planned(`--plan 4 --must M15 --must "Ring Nebula" --break 18:53-19:00`) == [
+      "RUNNING ORDER (4)",
+      "18:30-18:53 M15",
+      "18:53-19:00 break",
+      "19:00-19:23 Almach",
+      "19:23-19:46 Double Cluster",
+      "19:46-20:09 Orion Nebula",
+      "",
+      "MUST-SEES LEFT OUT (1)",
+      ring,
+    ]
+    expect planned(`--plan 4 --must M15 --must "Ring Nebula" --break 18:52-19:00`) == [
+      "RUNNING ORDER (4)",
+      "18:52-19:00 break",
+      "19:00-19:23 Almach",
+      "19:23-19:46 Double Cluster",
+      "19:46-20:09 Orion Nebula",
+      "20:09-20:32 Sirius",
+      "",
+      "MUST-SEES LEFT OUT (2)",
+      "M15 no room in 18:30-18:54",
+      ring,
+    ]
+  })
+}
+
+test "a large group has no room for its third must-see" with scenarios {
+  with_example(() => {
+    options = `--plan 6 --must Sirius --must "Crab Nebula" --must "Orion Nebula"`
+    expect run_command(new_moon.replace("12", "40 {options}")).stdout == """
+      Fri 8 Jan 2027, 18:30 MST to 21:30 MST
+      Each object takes 65 minutes for 40 guests.
+
+      RUNNING ORDER (2)
+      18:30-19:35  Crab Nebula  worthwhile  35 mm (40x)
+      19:51-20:56  Sirius       worthwhile  35 mm (40x)
+
+      MUST-SEES LEFT OUT (1)
+      Orion Nebula  no room in 19:22-21:30
+
+      """
+  })
+}
+
+test "a break may span midnight" with scenarios {
+  with_example(() => {
+    late = "example --date 2027-01-08 --from 23:00 --to 01:00 --guests 12"
+    expect planned("--plan 12 --break 23:50-00:10", late) == [
+      "RUNNING ORDER (4)",
+      "23:00-23:23 Orion Nebula",
+      "23:23-23:46 Almach",
+      "23:50-00:10 break",
+      "00:10-00:33 Double Cluster",
+      "00:33-00:56 Sirius",
+    ]
+  })
+}
+
+test "a session that's too short gets an empty running order" with scenarios {
+  with_example(() => {
+    expect planned("--plan 5 --must Almach", new_moon.replace("21:30", "18:45")) == [
+      "RUNNING ORDER (0)",
+      "",
+      "MUST-SEES LEFT OUT (1)",
+      "Almach the session is too short for the group",
+    ]
+  })
+}
+
+test "a plan that's wrongly asked for is refused" with scenarios {
+  with_example(() => {
+    (options, message) = each(
+      ("--plan 0", "--plan: must be 1 to 12 (see --help)"),
+      ("--plan 13", "--plan: must be 1 to 12 (see --help)"),
+      ("--must Sirius", "--must needs --plan (see --help)"),
+      ("--omit Sirius", "--omit needs --plan (see --help)"),
+      ("--break 20:00-20:20", "--break needs --plan (see --help)"),
+      ("--plan 1 --must Sirius --must M15", "there are more must-sees than a plan of 1 can hold"),
+      ("--plan 3 --must sirius", `no row of the catalog is named exactly "sirius"`),
+      ("--plan 3 --omit Saturn", `no row of the catalog is named exactly "Saturn"`),
+      ("--plan 3 --must M15 --omit M15", `"M15" is given twice, as a must-see or to omit`),
+      ("--plan 3 --break 21:20-21:40", "the break isn't wholly within the session"),
+      ("--plan 3 --break 18:20-18:40", "the break isn't wholly within the session"),
+      ("--plan 3 --break 20:00-20:00", "the break doesn't end after it starts"),
+      ("--plan 3 --break 20:20-20:00", "the break doesn't end after it starts"),
+      ("--plan 3 --break 20:00", "--break must be two times, as in 20:00-20:20 (see --help)"),
+      (
+        "--plan 3 --break 19:00-19:10 --break 20:00-20:10",
+        "--break: can only be given once (see --help)",
+      ),
+    )
+    expect run_command("{new_moon} {options}") == refusal(message)
+  })
+}
+
+test "rows that share a name are objects of their own, but can't be named" with scenarios {
+  with_example(() => {
+    rows = read_file("example/catalog.csv") else panic("the example has a catalog")
+    write_file("example/catalog.csv", "{rows}M15,globular,21:29:58,+12:10,6.2,12,\n")
+    expect run_command("{new_moon} --plan 3 --must M15")
+      == refusal(`more than one row of the catalog is named "M15"`)
+    expect run_command(new_moon).stdout.count("\nM15 ") == 2
+    expect planned("--plan 12").count(line => line.ends_with(" M15")) == 1
+
+    // At this pace, its window has time for both.
+    change_setting(`"setup_minutes": 5`, `"setup_minutes": 1`)
+    expect planned("--plan 12", new_moon.replace("12", "1"))[1..3]
+      == ["18:30-18:33 M15", "18:33-18:36 M15"]
+  })
+}
+
+test "the help doesn't offer a second break" with scenarios {
+  with_example(() => {
+    help = run_command("--help")
+    expect help.exit_code == 0
+    expect help.stdout.contains("to plan first (can be repeated)\n")
+    expect help.stdout.contains("  --break HH:MM-HH:MM  one time that the plan keeps free\n")
   })
 }

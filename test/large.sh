@@ -1,5 +1,5 @@
 #!/bin/sh
-# Rates a catalog the size of the NGC through a whole night, against a finely surveyed outline.
+# Rates and plans a catalog the size of the NGC through a whole night, against a fine outline.
 set -eu
 here=$(cd "$(dirname "$0")" && pwd)
 work=$(mktemp -d)
@@ -21,3 +21,10 @@ awk 'BEGIN {
 "$PROGRAM" lodge --date 2027-01-15 --from 18:00 --to 06:00 --guests 20 > out
 test "$(grep -c '^N[0-9]' out)" = 8000
 test "$(grep -cE '^(SHOWPIECE|WORTHWHILE|SKIP) \([1-9]' out)" = 3
+
+"$PROGRAM" lodge --date 2027-01-15 --from 18:00 --to 06:00 --guests 20 --plan 12 > out
+grep -qx 'RUNNING ORDER (12)' out
+
+# With an hour for each, only 11 fit after dusk, so every other object has to be ruled out.
+"$PROGRAM" lodge --date 2027-01-15 --from 18:00 --to 06:00 --guests 37 --plan 12 > out
+grep -qx 'RUNNING ORDER (11)' out

@@ -1,0 +1,140 @@
+// Compares running orders with a plain version of the rules, which tries every order. It takes each
+// object's assessment and track as given, and shares no other code with the planner.
+import random
+import ./catalog { SkyObject }
+import ./fixtures { Scene, between, listed, risen_by }
+import ./night { Night }
+import ./plan
+import ./rating { Assessment }
+import ./request { Break, PlanRequest }
+
+data Evening {
+  night: Night,
+  objects: List<SkyObject>,  // Each is named for its row.
+  assessments: List<Assessment>,
+  wanted: PlanRequest,
+}
+
+// Towers break up the windows, so that objects compete for the same minutes.
+fn draw(seed: Int) -> Evening {
+  var rng = random.new(seed), ridges = ""
+  for sector in 0..18 {
+    (foot, width) = (F64(sector) * 20.0, between(edit rng, 0.1, 17.0))
+    ridges.add("{foot},0\n{foot + 0.01},85\n{foot + width},85\n{foot + width + 0.01},0\n")
+  }
+
+  minutes = 30 + rng.below(100)
+  night = Scene { ridges, minutes, guests: u16(1 + rng.below(12)) }.night()
+  objects = List.filled_by(6 + rng.below(10), row => {
+    (kind, size) = [("star", ""), ("cluster", "10"), ("planet", "1")][rng.below(3)]
+    (ra, dec) = (risen_by(between(edit rng, 0.0, 160.0)), rng.below(100) - 50)
+    listed("{row},{kind},{ra},{dec},{[1, 1, 9][rng.below(3)]},{size},")
+  })
+
+  var names: List<Text> = objects.map(object => object.name)
+  rng.shuffle(edit names)
+  max_objects = 1 + rng.below(7)
+  must_count = rng.below(min(max_objects, 4) + 1)
+  break_start = fixtures.start + 30s * rng.below(2 * minutes - 30)
+  wanted = PlanRequest {
+    max_objects,
+    must_see: names[..must_count],
+    omit: names[must_count..must_count + rng.below(3)],
+    break_time: if rng.below(2) == 0 {
+      Break { start: break_start, end: break_start + 30s * (1 + rng.below(30)) }
+    } else {
+      none
+    },
+  }
+
+  assessments = objects.map(object => rating.assess(night, object))
+  Evening { night, objects, assessments, wanted }
+}
+
+fn Evening.allows(self, row: Int, start: Int) -> Bool {
+  (session, end) = (@night.session, start + @night.minutes_needed())
+  if @wanted.break_time is some(pause) {
+    if max(session.time_of(start), pause.start) < min(session.time_of(end), pause.end) {
+      return false
+    }
+  }
+
+  @assessments[row].windows.any(window => window.first <= start and end <= window.last)
+}
+
+fn Evening.fit(self, rows: [Int], from: Int) -> Bool {
+  rows.is_empty() or rows.any(row => @start_as_first(row, rows, from) is not none)
+}
+
+// Returns the row's earliest start, if the others fit after it. A later one would leave them less.
+fn Evening.start_as_first(self, row: Int, rows: [Int], from: Int) -> Int? {
+  for start in from..@night.session.minutes() {
+    if not @allows(row, start) { continue }
+    others = rows.filter(other => other != row)
+    return if @fit(others, start + @night.minutes_needed()) { start } else { none }
+  }
+
+  none
+}
+
+fn Evening.choose(self) -> List<Int> {
+  var chosen = List<Int>()
+  for row in @wanted.must_see.filter_map(name => name.to_int()) {
+    if @fit(chosen + [row], 0) { chosen.push(row) }
+  }
+
+  while chosen.size < @wanted.max_objects { chosen.push(@next_choice(chosen) else break) }
+  chosen
+}
+
+fn Evening.next_choice(self, chosen: [Int]) -> Int? {
+  for fewest in 0..=chosen.size {
+    for grade in [rating.Rating.showpiece, :worthwhile] {
+      for row, object in @objects {
+        if chosen.has(row) or @wanted.omit.has(object.name) { continue }
+        if chosen.count(other => @objects[other].kind == object.kind) != fewest { continue }
+        if @assessments[row].rating == grade and @fit(chosen + [row], 0) { return row }
+      }
+    }
+  }
+
+  none
+}
+
+fn Evening.peak(self, row: Int) -> Int {
+  altitudes = @night.track(@objects[row]).map(sample => sample.direction.altitude)
+  var highest = 0
+  for minute, altitude in altitudes {
+    if altitude > altitudes[highest] { highest = minute }
+  }
+
+  highest
+}
+
+// Returns each slot's row, start and end.
+fn Evening.slots(self, rows: [Int], from: Int) -> List<(Int, Int, Int)> {
+  options = rows.filter_map(row => (try @start_as_first(row, rows, from), @peak(row), row))
+  (start, _, first) = options.min() else return []
+  end = start + @night.minutes_needed()
+  [(first, start, end)] + @slots(rows.filter(row => row != first), end)
+}
+
+test "a plan is the one that trying every order gives" {
+  set_time_limit(120s)
+  var full = 0, crowded_out = 0, in_later_window = 0
+  for seed in 0..2_000 {
+    evening = draw(seed)
+    (made, chosen) = (plan.make(evening.night, evening.objects, evening.wanted), evening.choose())
+    slots = made.slots.map(slot => (Int(slot.row), Int(slot.time.first), Int(slot.time.last)))
+    expect (seed, slots) == (seed, evening.slots(chosen, 0))
+    expect made.left_out.map(missed => "{missed.row}")
+      == evening.wanted.must_see.filter(name => not chosen.any(row => "{row}" == name))
+
+    if slots.size == evening.wanted.max_objects { full += 1 }
+    crowded_out += made.left_out.count(missed => evening.fit([missed.row], 0))
+    in_later_window += made.slots.count(slot => slot.time.first > slot.assessment.windows[0].last)
+  }
+
+  // The evenings have to keep reaching the hard cases.
+  expect 400 < full < 1_600 and crowded_out > 50 and in_later_window > 50
+}

@@ -4,7 +4,7 @@ import ./night { Night }
 import ./rating { Assessment }
 import ./request { Break, NamedRows, PlanRequest, PlanSize }
 import ./runs { Run }
-import ./timetable { Timetable }
+import ./timetable { Timetable, are_distinct }
 
 // One object's time at the telescope.
 pub data Slot {
@@ -23,37 +23,73 @@ pub data Plan {
 }
 
 pub fn make(night: Night, objects: [SkyObject], wanted: PlanRequest) -> Plan {
+  // A slot lies within one of its object's own windows, and is clear of the break.
+  claim if succeeds {
+    every slot in result.slots {
+      slot.row < objects.size
+        and identical(slot.assessment, rating.assess(night, objects[slot.row]))
+        and is_slot(night, slot.assessment.windows, wanted.break_time, slot.time.first)
+        and slot.time.last == slot.time.first + night.minutes_needed()
+    }
+  }
+
+  // There's time to set up, and then for every guest's turn.
+  claim if succeeds {
+    every slot in result.slots {
+      (slot.time.last - slot.time.first - night.lodge.pace.setup_minutes) * 60
+        >= Int(night.session.guests) * night.lodge.pace.seconds_per_guest
+    }
+  }
+
+  // The telescope is never needed for two objects at once, and no object comes twice.
+  claim if succeeds { are_one_at_a_time(result.slots) }
+
+  // Guests are never promised a skip, or an object that the guide omitted.
+  claim if succeeds {
+    every slot in result.slots {
+      slot.assessment.rating != :skip and not wanted.omit.has(objects[slot.row].name)
+    }
+  }
+
+  claim if succeeds { result.slots.size <= wanted.max_objects }
+
   named = wanted.rows_in(objects)
   if wanted.break_time is some(pause) { pause.check_against(night.session) }
 
   assessments = objects.map(object => rating.assess(night, object))
-  timetable = Timetable {
-    minutes: night.session.minutes(),
-    slot_length: night.minutes_needed(),
-    can_start: assessments.map(
-      assessment => possible_starts(night, assessment.windows, wanted.break_time)
-    ),
-  }
-
+  timetable = timetable_for(night, assessments, wanted.break_time)
   chosen = choose(timetable, objects, assessments, named, wanted.max_objects)
-
-  // If several could start at once, a sinking object goes before a rising one.
-  by_peak = chosen.map(row => (highest_minute(night, objects[row]), row)).sorted()
-  slots = timetable.arrange(by_peak.map(((_, row)) => row)).map(turn => Slot {
-    row: turn.row,
-    time: Run { first: turn.start, last: turn.start + timetable.slot_length },
-    assessment: assessments[turn.row],
-  })
-
+  slots = slots_for(timetable, assessments, sinking_first(night, objects, chosen))
   left_out = named.must_see
     .filter(row => not chosen.has(row))
     .map(row => LeftOut { row, assessment: assessments[row] })
   Plan { slots, break_time: wanted.break_time, left_out }
 }
 
+fn timetable_for(night: Night, assessments: [Assessment], break_time: Break?) -> Timetable {
+  claim result.slot_length == night.minutes_needed() and result.can_start.size == assessments.size
+  claim every row, assessment in assessments {
+    every start: Size {
+      if result.allows(row, start) { is_slot(night, assessment.windows, break_time, start) }
+    }
+  }
+
+  Timetable {
+    minutes: night.session.minutes(),
+    slot_length: night.minutes_needed(),
+    can_start: assessments.map(
+      assessment => possible_starts(night, assessment.windows, break_time)
+    ),
+  }
+}
+
 // Returns whether a slot that starts at each minute would lie within one window, clear of the
 // break.
 fn possible_starts(night: Night, windows: [Run], break_time: Break?) -> List<Bool> {
+  claim every start, can in result {
+    if can { is_slot(night, windows, break_time, start) }
+  }
+
   (session, length) = (night.session, night.minutes_needed())
   var can_start = List.filled(session.minutes() + 1, false)
   for window in windows {
@@ -80,6 +116,12 @@ fn choose(
   named: NamedRows,
   max_objects: PlanSize,
 ) -> List<Size> {
+  proved require are_distinct(named.must_see), named.must_see.size <= max_objects
+  proved require every row in named.must_see { not named.omitted.has(row) }
+
+  claim are_distinct(result) and result.size <= max_objects
+  claim every row in result { not named.omitted.has(row) }
+
   var chosen = List<Size>()
   for row in named.must_see {
     if timetable.fits_in(timetable.room_beside(chosen), row) { chosen.push(row) }
@@ -107,7 +149,57 @@ fn rank(
   (of_its_kind, assessments[row].rating != :showpiece, row)
 }
 
+// Sorts the rows by how soon each is highest, and then by the catalog's order.
+fn sinking_first(night: Night, objects: [SkyObject], rows: [Size]) -> List<Size> {
+  claim result.size == rows.size and every row: Size { result.has(row) == rows.has(row) }
+  claim if are_distinct(rows) { are_distinct(result) }
+
+  peaks = Map.of(rows, row => (row, highest_minute(night, objects[row])))
+  rows.sorted_by(row => (peaks[row], row))
+}
+
 fn highest_minute(night: Night, object: SkyObject) -> Int {
   night.track(object).find_max_by(sample => sample.direction.altitude)
     else panic("the session's start is always sampled")
+}
+
+fn slots_for(timetable: Timetable, assessments: [Assessment], rows: [Size]) -> List<Slot> {
+  proved require are_distinct(rows)
+
+  claim result.size == rows.size and every row: Size { has_slot(result, row) == rows.has(row) }
+  claim are_one_at_a_time(result)
+  claim every slot in result {
+    rows.has(slot.row)
+      and timetable.allows(slot.row, slot.time.first)
+      and slot.time.last == slot.time.first + timetable.slot_length
+      and slot.row < assessments.size
+      and identical(slot.assessment, assessments[slot.row])
+  }
+
+  timetable.arrange(rows).map(turn => Slot {
+    row: turn.row,
+    time: Run { first: turn.start, last: turn.start + timetable.slot_length },
+    assessment: assessments[turn.row],
+  })
+}
+
+pub spec fn has_slot(slots: [Slot], row: Int) -> Bool {
+  any slot in slots { slot.row == row }
+}
+
+pub spec fn are_one_at_a_time(slots: [Slot]) -> Bool {
+  every later, slot in slots {
+    every earlier in 0..later {
+      slots[earlier].time.last <= slot.time.first and slots[earlier].row != slot.row
+    }
+  }
+}
+
+// A slot that starts at this minute lies wholly within one window, and at most touches the break.
+pub spec fn is_slot(night: Night, windows: [Run], break_time: Break?, start: Int) -> Bool {
+  end = start + night.minutes_needed()
+  (any window in windows { window.first <= start and end <= window.last })
+    and if break_time is some(pause) {
+      night.session.time_of(end) <= pause.start or night.session.time_of(start) >= pause.end
+    }
 }

@@ -1,6 +1,7 @@
 // What the guide asks of a running order, and why that may be refused.
 import ./catalog { SkyObject }
 import ./night { Session }
+import ./timetable
 
 pub type PlanSize = Int where 1 <= it <= 12, "must be 1 to 12"
 
@@ -45,22 +46,45 @@ internal fn Break.check_against(self, session: Session) {
 pub data NamedRows { must_see: List<Size>, omitted: List<Size> }
 
 internal fn PlanRequest.rows_in(self, objects: [SkyObject]) -> NamedRows {
+  claim if succeeds {
+    are_rows_of(result.must_see, @must_see, objects) and are_rows_of(result.omitted, @omit, objects)
+  }
+
+  claim if succeeds {
+    timetable.are_distinct(result.must_see) and @must_see.size <= @max_objects
+  }
+
+  claim if succeeds {
+    every row in result.must_see { not result.omitted.has(row) }
+  }
+
   if @must_see.size > @max_objects { fail BadRequest.too_many_must_sees(@max_objects) }
 
-  var seen = Set<Text>()
-  for name in @must_see + @omit {
-    if seen.has(name) { fail BadRequest.repeated_name(name) }
-    seen.add(name)
+  names = @must_see + @omit
+  var rows = List<Size>()
+  for done, name in names {
+    invariant are_rows_of(rows, names[..done], objects) and timetable.are_distinct(rows)
+
+    row = row_named(objects, name)
+    if rows.has(row) { fail BadRequest.repeated_name(name) }
+    rows.push(row)
   }
 
-  NamedRows {
-    must_see: @must_see.map(name => row_named(objects, name)),
-    omitted: @omit.map(name => row_named(objects, name)),
-  }
+  NamedRows { must_see: rows[..@must_see.size], omitted: rows[@must_see.size..] }
 }
 
 fn row_named(objects: [SkyObject], name: Str) -> Size {
+  claim if succeeds { is_only_row_of(result, name, objects) }
+
   row = objects.find_where(object => object.name == name) else fail BadRequest.unknown_name(name)
   if objects[row + 1..].any(object => object.name == name) { fail BadRequest.ambiguous_name(name) }
   row
+}
+
+pub spec fn are_rows_of(rows: [Size], names: [Text], objects: [SkyObject]) -> Bool {
+  rows.size == names.size and every i, row in rows { is_only_row_of(row, names[i], objects) }
+}
+
+spec fn is_only_row_of(row: Size, name: Str, objects: [SkyObject]) -> Bool {
+  row < objects.size and every other, object in objects { (object.name == name) == (other == row) }
 }

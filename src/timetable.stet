@@ -39,9 +39,40 @@ pub fn Timetable.fits_in(self, room: [Bool], row: Size) -> Bool {
 // Gives a turn to each of these rows, which have to fit. Each starts as early as it can while the
 // rest still fit after it, and a tie goes to the row that's given first.
 pub fn Timetable.arrange(self, rows: [Size]) -> List<Turn> {
+  claim result.size == rows.size
+  claim every row in rows {
+    any turn in result { turn.row == row }
+  }
+
+  claim every turn in result { rows.has(turn.row) and @allows(turn.row, turn.start) }
+  claim every later in 0..result.size {
+    every earlier in 0..later {
+      result[earlier].start + @slot_length <= result[later].start
+        and if are_distinct(rows) { result[earlier].row != result[later].row }
+    }
+  }
+
   deadlines = @latest_starts(rows)
   var turns = List<Turn>(), waiting = subsets.all_of(rows.size), now: Size = 0
-  for _ in 0..rows.size {
+  for done in 0..rows.size {
+    invariant turns.size == done
+    invariant subsets.count_below(waiting, rows.size) == rows.size - done
+    invariant every position, row in rows {
+      subsets.has(waiting, position) or any turn in turns { turn.row == row }
+    }
+
+    invariant every turn in turns {
+      rows.has(turn.row) and @allows(turn.row, turn.start) and turn.start + @slot_length <= now
+    }
+
+    invariant if are_distinct(rows) {
+      every position, row in rows {
+        if subsets.has(waiting, position) {
+          every turn in turns { turn.row != row }
+        }
+      }
+    }
+
     (position, start) = @next_turn(rows, deadlines, waiting, now) else panic("the rows fit")
     turns.push(Turn { row: rows[position], start })
     waiting = subsets.without(waiting, position)
@@ -58,6 +89,13 @@ fn Timetable.next_turn(
   waiting: Subset,
   now: Size,
 ) -> (Position, Size)? {
+  claim if result is some((position, start)) {
+    position < rows.size
+      and subsets.has(waiting, position)
+      and start >= now
+      and @allows(rows[position], start)
+  }
+
   var best: (Position, Size)? = none
   for position, row in rows {
     if not subsets.has(waiting, position) { continue }
@@ -127,4 +165,14 @@ fn Timetable.first_start(self, row: Size, from: Size) -> Size? {
 fn Timetable.last_start(self, row: Size, deadline: Size) -> Size? {
   if deadline < @slot_length { return none }
   @can_start[row][..deadline - @slot_length + 1].find_last_where(can => can)
+}
+
+pub spec fn Timetable.allows(self, row: Int, start: Int) -> Bool {
+  0 <= row < @can_start.size and 0 <= start < @can_start[row].size and @can_start[row][start]
+}
+
+pub spec fn are_distinct(rows: [Size]) -> Bool {
+  every later in 0..rows.size {
+    every earlier in 0..later { rows[earlier] != rows[later] }
+  }
 }

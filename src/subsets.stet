@@ -17,6 +17,7 @@ pub fn all_of(count: Count) -> Subset {
 pub fn has(subset: Subset, position: Position) -> Bool { (subset & (1 << position)) != 0 }
 
 pub fn without(subset: Subset, position: Position) -> Subset {
+  claim if has(subset, position) { result < subset }
   claim every other: Position {
     has(result, other) == (has(subset, other) and other != position)
   }
@@ -30,7 +31,14 @@ pub fn without(subset: Subset, position: Position) -> Subset {
   subset & ~(1 << position)
 }
 
-pub fn difference(subset: Subset, removed: Subset) -> Subset { subset & ~removed }
+pub fn difference(subset: Subset, removed: Subset) -> Subset {
+  claim result <= subset
+  claim every position: Position {
+    has(result, position) == (has(subset, position) and not has(removed, position))
+  }
+
+  subset & ~removed
+}
 
 pub spec fn count_below(subset: Subset, end: Count) -> Int {
   claim result >= 0
@@ -40,4 +48,33 @@ pub spec fn count_below(subset: Subset, end: Count) -> Int {
 
   if end == 0 { return 0 }
   count_below(subset, end - 1) + if has(subset, end - 1) { 1 } else { 0 }
+}
+
+// Returns the positions at which the list is true.
+pub spec fn of(members: [Bool]) -> Subset {
+  require members.size <= max_size
+
+  claim result <= all_of(members.size)
+  claim every position, is_member in members { has(result, position) == is_member }
+
+  is_member = members.last() else return 0
+  last = members.size - 1
+  with_top(of(members[..last]), last, is_member)
+}
+
+spec fn with_top(lower: Subset, top: Position, is_member: Bool) -> Subset {
+  require lower <= all_of(top)
+
+  claim result <= all_of(top + 1) and has(result, top) == is_member
+  claim every position in 0..top { has(result, position) == has(lower, position) }
+
+  if is_member { lower | (1 << top) } else { lower }
+}
+
+pub proof fn has_a_member(subset: Subset, count: Count) {
+  require 0 < subset <= all_of(count)
+
+  claim any position in 0..count { has(subset, position) }
+
+  if not has(subset, count - 1) { has_a_member(subset, count - 1) }
 }

@@ -4,6 +4,8 @@
 // fit. The search covers every order instead, by working out one time for each subset of them.
 import ./subsets { Position, Subset }
 
+part lemmas/timetable
+
 // An object is known by its row, which is its position in the catalog.
 pub data Timetable {
   minutes: Size,  // The length of the session.
@@ -16,19 +18,43 @@ pub data Turn { row: Size, start: Size }
 // Returns whether one more slot could start at each minute, with these rows arranged around it. One
 // search thus answers for every object in the catalog.
 pub fn Timetable.room_beside(self, rows: [Size]) -> List<Bool> {
+  proved require are_distinct(rows)
+
+  // No room is missed, however the rows would have to be arranged.
+  claim every starts: Arrangement {
+    if @is_possible(starts) and places_all(starts, rows) {
+      has_room_for_others(result, rows, starts)
+    }
+  }
+
   (ends, deadlines) = (@earliest_ends(rows), @latest_starts(rows))
   all = subsets.all_of(rows.size)
   var room = List.filled(@minutes + 1, false)
   for earlier in 0..all + 1 {
+    invariant room.size == @minutes + 1
+    invariant every done in 0..earlier {
+      @has_gap(room, ends[done], deadlines[subsets.difference(all, done)])
+    }
+
     from = ends[earlier] else continue
     deadline = deadlines[subsets.difference(all, earlier)] else continue
     for start in from..deadline - @slot_length + 1 { room[start] = true }
+  }
+
+  prove every starts: Arrangement {
+    if @is_possible(starts) and places_all(starts, rows) { has_room_for_others(room, rows, starts) }
+  } by {
+    gaps_miss_nothing(self, rows, ends, deadlines, room, starts)
   }
 
   room
 }
 
 pub fn Timetable.fits_in(self, room: [Bool], row: Size) -> Bool {
+  claim if not result {
+    every minute, is_free in room { not (is_free and @allows(row, minute)) }
+  }
+
   for minute, can in @can_start[row] {
     if can and room[minute] { return true }
   }
@@ -112,8 +138,12 @@ fn Timetable.next_turn(
 // For each subset of the rows, returns the latest that its first slot can start, or none if it
 // doesn't fit.
 fn Timetable.latest_starts(self, rows: [Size]) -> List<Size?> {
+  claim result.size == subsets.all_of(rows.size) + 1 and @are_latest(rows, result)
+
   var latest: List<Size?> = [@minutes]
   for subset in 1..subsets.all_of(rows.size) + 1 {
+    invariant latest.size == subset and @are_latest(rows, latest)
+
     latest.push(@latest_start(rows, subset, latest))
   }
 
@@ -122,6 +152,13 @@ fn Timetable.latest_starts(self, rows: [Size]) -> List<Size?> {
 
 // Tries each member as the first, given the answers for the smaller subsets.
 fn Timetable.latest_start(self, rows: [Size], subset: Subset, latest: [Size?]) -> Size? {
+  claim every position, row in rows {
+    if subsets.has(subset, position) {
+      subsets.without(subset, position) < latest.size
+        and @starts_no_later(row, latest[subsets.without(subset, position)], result)
+    }
+  }
+
   var best: Size? = none
   for position, row in rows {
     if not subsets.has(subset, position) { continue }
@@ -136,8 +173,12 @@ fn Timetable.latest_start(self, rows: [Size], subset: Subset, latest: [Size?]) -
 // For each subset of the rows, returns the earliest that its last slot can end, or none if it
 // doesn't fit.
 fn Timetable.earliest_ends(self, rows: [Size]) -> List<Size?> {
+  claim result.size == subsets.all_of(rows.size) + 1 and @are_earliest(rows, result)
+
   var earliest: List<Size?> = [0]
   for subset in 1..subsets.all_of(rows.size) + 1 {
+    invariant earliest.size == subset and @are_earliest(rows, earliest)
+
     earliest.push(@earliest_end(rows, subset, earliest))
   }
 
@@ -146,6 +187,13 @@ fn Timetable.earliest_ends(self, rows: [Size]) -> List<Size?> {
 
 // Tries each member as the last, given the answers for the smaller subsets.
 fn Timetable.earliest_end(self, rows: [Size], subset: Subset, earliest: [Size?]) -> Size? {
+  claim every position, row in rows {
+    if subsets.has(subset, position) {
+      subsets.without(subset, position) < earliest.size
+        and @ends_no_earlier(row, earliest[subsets.without(subset, position)], result)
+    }
+  }
+
   var best: Size? = none
   for position, row in rows {
     if not subsets.has(subset, position) { continue }
@@ -158,11 +206,21 @@ fn Timetable.earliest_end(self, rows: [Size], subset: Subset, earliest: [Size?])
 }
 
 fn Timetable.first_start(self, row: Size, from: Size) -> Size? {
+  claim every start: Size {
+    if @allows(row, start) and start >= from { result is some(first) and first <= start }
+  }
+
   from + try @can_start[row][from..].find(true)
 }
 
 // Returns the start of the row's last slot that ends by the deadline.
 fn Timetable.last_start(self, row: Size, deadline: Size) -> Size? {
+  claim every start: Size {
+    if @allows(row, start) and start + @slot_length <= deadline {
+      result is some(last) and start <= last
+    }
+  }
+
   if deadline < @slot_length { return none }
   @can_start[row][..deadline - @slot_length + 1].find_last_where(can => can)
 }
@@ -174,5 +232,38 @@ pub spec fn Timetable.allows(self, row: Int, start: Int) -> Bool {
 pub spec fn are_distinct(rows: [Size]) -> Bool {
   every later in 0..rows.size {
     every earlier in 0..later { rows[earlier] != rows[later] }
+  }
+}
+
+// Any way at all to give out slots: a start for each row of the catalog that gets one.
+pub type Arrangement = List<Size?>
+
+pub spec fn places(starts: [Size?], row: Int) -> Bool {
+  0 <= row < starts.size and starts[row] is not none
+}
+
+pub spec fn places_all(starts: [Size?], rows: [Size]) -> Bool {
+  every row in rows { places(starts, row) }
+}
+
+pub spec fn has_no_overlap(starts: [Size?], slot_length: Int) -> Bool {
+  every one in 0..starts.size {
+    every other in 0..starts.size {
+      if one != other and starts[one] is some(a) and starts[other] is some(b) {
+        a + slot_length <= b or b + slot_length <= a
+      }
+    }
+  }
+}
+
+pub spec fn Timetable.is_possible(self, starts: [Size?]) -> Bool {
+  has_no_overlap(starts, @slot_length) and every row, start in starts {
+    if start is some(minute) { @allows(row, minute) and minute + @slot_length <= @minutes }
+  }
+}
+
+pub spec fn has_room_for_others(room: [Bool], rows: [Size], starts: [Size?]) -> Bool {
+  every other, start in starts {
+    if start is some(minute) and not rows.has(other) { minute < room.size and room[minute] }
   }
 }

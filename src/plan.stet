@@ -4,7 +4,7 @@ import ./night { Night }
 import ./rating { Assessment }
 import ./request { Break, NamedRows, PlanRequest, PlanSize }
 import ./runs { Run }
-import ./timetable { Timetable, are_distinct }
+import ./timetable { Arrangement, Timetable, are_distinct, has_no_overlap, places, places_all }
 
 // One object's time at the telescope.
 pub data Slot {
@@ -23,6 +23,8 @@ pub data Plan {
 }
 
 pub fn make(night: Night, objects: [SkyObject], wanted: PlanRequest) -> Plan {
+  spec list = objects.map(object => rating.assess(night, object))
+
   // A slot lies within one of its object's own windows, and is clear of the break.
   claim if succeeds {
     every slot in result.slots {
@@ -53,6 +55,41 @@ pub fn make(night: Night, objects: [SkyObject], wanted: PlanRequest) -> Plan {
 
   claim if succeeds { result.slots.size <= wanted.max_objects }
 
+  // Unless the plan is full, no arrangement of its objects has room for one that isn't omitted.
+  claim if succeeds and result.slots.size < wanted.max_objects {
+    every starts: Arrangement {
+      if keeps_the_rules(starts, night, list, wanted.break_time)
+          and every slot in result.slots { places(starts, slot.row) } {
+        every row, object in objects {
+          if places(starts, row) { has_slot(result.slots, row) or wanted.omit.has(object.name) }
+        }
+      }
+    }
+  }
+
+  // A must-see has a slot if any arrangement has it and the earlier must-sees that have one.
+  claim if succeeds and wanted.rows_in(objects) returns asked {
+    every starts: Arrangement {
+      if keeps_the_rules(starts, night, list, wanted.break_time) {
+        every given, row in asked.must_see {
+          if places(starts, row) and not has_slot(result.slots, row) {
+            any earlier in asked.must_see[..given] {
+              has_slot(result.slots, earlier) and not places(starts, earlier)
+            }
+          }
+        }
+      }
+    }
+  }
+
+  // The guide is told of just the must-sees that have no slot.
+  claim if succeeds and wanted.rows_in(objects) returns asked {
+    every row: Size {
+      (any missed in result.left_out { missed.row == row })
+        == (asked.must_see.has(row) and not has_slot(result.slots, row))
+    }
+  }
+
   named = wanted.rows_in(objects)
   if wanted.break_time is some(pause) { pause.check_against(night.session) }
 
@@ -60,6 +97,11 @@ pub fn make(night: Night, objects: [SkyObject], wanted: PlanRequest) -> Plan {
   timetable = timetable_for(night, assessments, wanted.break_time)
   chosen = choose(timetable, objects, assessments, named, wanted.max_objects)
   slots = slots_for(timetable, assessments, sinking_first(night, objects, chosen))
+  prove every row in named.omitted { wanted.omit.has(objects[row].name) }
+  prove every starts: Arrangement {
+    if every slot in slots { places(starts, slot.row) } { places_all(starts, chosen) }
+  }
+
   left_out = named.must_see
     .filter(row => not chosen.has(row))
     .map(row => LeftOut { row, assessment: assessments[row] })
@@ -74,6 +116,10 @@ fn timetable_for(night: Night, assessments: [Assessment], break_time: Break?) ->
     }
   }
 
+  claim every starts: Arrangement {
+    if keeps_the_rules(starts, night, assessments, break_time) { result.is_possible(starts) }
+  }
+
   Timetable {
     minutes: night.session.minutes(),
     slot_length: night.minutes_needed(),
@@ -86,9 +132,8 @@ fn timetable_for(night: Night, assessments: [Assessment], break_time: Break?) ->
 // Returns whether a slot that starts at each minute would lie within one window, clear of the
 // break.
 fn possible_starts(night: Night, windows: [Run], break_time: Break?) -> List<Bool> {
-  claim every start, can in result {
-    if can { is_slot(night, windows, break_time, start) }
-  }
+  claim result.size == night.session.minutes() + 1
+  claim every start, can in result { can == is_slot(night, windows, break_time, start) }
 
   (session, length) = (night.session, night.minutes_needed())
   var can_start = List.filled(session.minutes() + 1, false)
@@ -121,14 +166,30 @@ fn choose(
 
   claim are_distinct(result) and result.size <= max_objects
   claim every row in result { not named.omitted.has(row) }
+  claim keeps_what_fits(timetable, named.must_see, result)
+  claim if result.size < max_objects {
+    every starts: Arrangement {
+      if timetable.is_possible(starts) and places_all(starts, result) {
+        every row in 0..objects.size {
+          if places(starts, row) { result.has(row) or named.omitted.has(row) }
+        }
+      }
+    }
+  }
 
   var chosen = List<Size>()
-  for row in named.must_see {
+  for given, row in named.must_see {
+    invariant are_distinct(chosen) and chosen.size <= given
+    invariant every kept in chosen { named.must_see[..given].has(kept) }
+    invariant keeps_what_fits(timetable, named.must_see[..given], chosen)
+
     if timetable.fits_in(timetable.room_beside(chosen), row) { chosen.push(row) }
   }
 
   allowed = List.filled_by(objects.size, row => Size(row)).filter(row => not named.omitted.has(row))
   while chosen.size < max_objects {
+    invariant are_distinct(chosen) and keeps_what_fits(timetable, named.must_see, chosen)
+
     room = timetable.room_beside(chosen)
     candidates = allowed.filter(row => not chosen.has(row) and timetable.fits_in(room, row))
     best = candidates.min_by(row => rank(objects, assessments, chosen, row)) else break
@@ -202,4 +263,31 @@ pub spec fn is_slot(night: Night, windows: [Run], break_time: Break?, start: Int
     and if break_time is some(pause) {
       night.session.time_of(end) <= pause.start or night.session.time_of(start) >= pause.end
     }
+}
+
+// Each object that's placed has a slot of its own, within the session.
+pub spec fn keeps_the_rules(
+  starts: [Size?],
+  night: Night,
+  list: [Assessment],
+  break_time: Break?,
+) -> Bool {
+  has_no_overlap(starts, night.minutes_needed()) and every row, start in starts {
+    if start is some(minute) {
+      row < list.size
+        and is_slot(night, list[row].windows, break_time, minute)
+        and minute + night.minutes_needed() <= night.session.minutes()
+    }
+  }
+}
+
+// Any arrangement with a must-see that wasn't chosen lacks an earlier one that was.
+spec fn keeps_what_fits(timetable: Timetable, must_see: [Size], chosen: [Size]) -> Bool {
+  every starts: Arrangement {
+    every given, row in must_see {
+      if timetable.is_possible(starts) and places(starts, row) and not chosen.has(row) {
+        any earlier in must_see[..given] { chosen.has(earlier) and not places(starts, earlier) }
+      }
+    }
+  }
 }

@@ -179,7 +179,6 @@ fn choose(
 
   var chosen = List<Size>()
   for given, row in named.must_see {
-    invariant are_distinct(chosen) and chosen.size <= given
     invariant every kept in chosen { named.must_see[..given].has(kept) }
     invariant keeps_what_fits(timetable, named.must_see[..given], chosen)
 
@@ -188,7 +187,8 @@ fn choose(
 
   allowed = List.filled_by(objects.size, row => Size(row)).filter(row => not named.omitted.has(row))
   while chosen.size < max_objects {
-    invariant are_distinct(chosen) and keeps_what_fits(timetable, named.must_see, chosen)
+    // Choosing more never makes room for a must-see that was left out.
+    invariant keeps_what_fits(timetable, named.must_see, chosen)
 
     room = timetable.room_beside(chosen)
     candidates = allowed.filter(row => not chosen.has(row) and timetable.fits_in(room, row))

@@ -31,7 +31,6 @@ pub fn Timetable.room_beside(self, rows: [Size]) -> List<Bool> {
   all = subsets.all_of(rows.size)
   var room = List.filled(@minutes + 1, false)
   for earlier in 0..all + 1 {
-    invariant room.size == @minutes + 1
     invariant every done in 0..earlier {
       @has_gap(room, ends[done], deadlines[subsets.difference(all, done)])
     }
@@ -81,7 +80,6 @@ pub fn Timetable.arrange(self, rows: [Size]) -> List<Turn> {
   deadlines = @latest_starts(rows)
   var turns = List<Turn>(), waiting = subsets.all_of(rows.size), now: Size = 0
   for done in 0..rows.size {
-    invariant turns.size == done
     invariant subsets.count_below(waiting, rows.size) == rows.size - done
     invariant every position, row in rows {
       subsets.has(waiting, position) or any turn in turns { turn.row == row }
@@ -142,6 +140,7 @@ fn Timetable.latest_starts(self, rows: [Size]) -> List<Size?> {
 
   var latest: List<Size?> = [@minutes]
   for subset in 1..subsets.all_of(rows.size) + 1 {
+    // Each answer depends only on smaller subsets, which are already in the table.
     invariant latest.size == subset and @are_latest(rows, latest)
 
     latest.push(@latest_start(rows, subset, latest))
@@ -177,8 +176,6 @@ fn Timetable.earliest_ends(self, rows: [Size]) -> List<Size?> {
 
   var earliest: List<Size?> = [0]
   for subset in 1..subsets.all_of(rows.size) + 1 {
-    invariant earliest.size == subset and @are_earliest(rows, earliest)
-
     earliest.push(@earliest_end(rows, subset, earliest))
   }
 

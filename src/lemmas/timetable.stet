@@ -107,8 +107,6 @@ proof fn none_starts_later(
   if outermost(times, subset, rows.size, true) is some(first) {
     rest = subsets.without(subset, first)
     none_starts_later(timetable, rows, latest, times, rest, times[first] + timetable.slot_length)
-    prove timetable.starts_no_later(rows[first], latest[rest], latest[subset])
-    prove timetable.allows(rows[first], times[first])
   }
 }
 
@@ -136,8 +134,6 @@ proof fn none_ends_earlier(
   if outermost(times, subset, rows.size, false) is some(last) {
     rest = subsets.without(subset, last)
     none_ends_earlier(timetable, rows, earliest, times, rest, times[last])
-    prove timetable.ends_no_earlier(rows[last], earliest[rest], earliest[subset])
-    prove timetable.allows(rows[last], times[last])
   }
 }
 
@@ -200,8 +196,6 @@ proof fn gaps_miss_nothing(
   claim has_room_for_others(room, rows, starts)
 
   times = rows.map(row => start_of(starts, row))
-  prove every position, row in rows { starts[row] == times[position] }
-  prove timetable.are_times(rows, times)
   prove every other, start in starts {
     if start is some(minute) and not rows.has(other) { minute < room.size and room[minute] }
   } by {

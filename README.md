@@ -2,7 +2,8 @@
 
 Rates sky objects for a lodge's evening session as **showpiece**, **worthwhile** or **skip**. It
 follows each one minute by minute against the ridges, the twilight, the moon and the telescope, and
-gives the windows in which the whole group can see it, or the condition that holds it back.
+gives the windows in which the whole group can see it, or the condition that holds it back. It
+can also choose what to show, and put it in a running order.
 
 It's a Stet library with a small command:
 
@@ -39,6 +40,48 @@ every condition, and is only too short.
 
 Try `--date 2027-01-22` for a full moon. Times are the lodge's own, and `--to` may be after midnight.
 The command exits with 2 for input that it can't use, and with 3 if it couldn't print the list.
+
+## A running order
+`--plan N` prints a running order of at most N objects, from 1 to 12, in place of the ratings:
+
+    tmp/tonight example --date 2027-01-08 --from 18:30 --to 21:30 --guests 12 \
+      --plan 12 --must Pleiades --must Sirius --omit "Orion Nebula" --break 20:00-20:20
+
+```text
+Fri 8 Jan 2027, 18:30 MST to 21:30 MST
+Each object takes 23 minutes for 12 guests.
+
+RUNNING ORDER (6)
+18:30-18:53  M15             worthwhile  35 mm (40x)
+18:53-19:16  M33             worthwhile  35 mm (40x)
+19:16-19:39  Almach          showpiece   14 mm (100x)
+20:00-20:20  break
+20:20-20:43  Double Cluster  showpiece   35 mm (40x)
+20:43-21:06  Sirius          worthwhile  35 mm (40x)
+21:06-21:29  Crab Nebula     showpiece   35 mm (40x)
+
+MUST-SEES LEFT OUT (1)
+Pleiades  no eyepiece suits it: too large for the field
+```
+
+| With `--plan` | Meaning |
+|-|-|
+| `--must NAME` | A must-see. Repeat it for up to N of them, the most wanted first. |
+| `--omit NAME` | An object to keep out. It can be repeated too. |
+| `--break HH:MM-HH:MM` | One time that no slot overlaps, though slots may touch its ends. It has to be wholly within the session, and end after it starts. |
+
+A name has to match just one row of the catalog exactly, and can only be given once. The command
+exits with 0 even if nothing fits.
+
+Each object gets one slot, which starts at a sampled minute and lies within one of its windows.
+Objects *fit* if, in some order, each can have a slot with no overlap.
+1. Each must-see is kept if it fits with those kept before it. One that's left out is given its
+   reason from the list if it's a skip, or else `no room in` and its windows.
+2. Other objects that fit are added, one at a time. The kind with the fewest chosen so far is
+   preferred, then a showpiece, and then the catalog's order.
+3. Only then are times fixed. Each slot starts as early as it can while the rest still fit after it.
+   If several could start then, the one that's highest soonest goes first, so that sinking objects
+   come before rising ones. Ties go by the catalog's order.
 
 ## A lodge's folder
 Copy example/ and edit it. Its sun and moon tables are approximate, and cover January 2027. Angles
@@ -96,16 +139,22 @@ all that it offers. It touches no files. Each input can be parsed from text, as 
 `tonight.parse_lodge`, or built from plain records.
 
 ```stet
-import lodge/tonight { Horizon, Lodge, MoonTable, Night, Session, SunTable }
+import lodge/tonight { Horizon, Lodge, MoonTable, Night, PlanRequest, Session, SunTable }
 
 pub fn show(site: Lodge, ridges: Horizon, sun: SunTable, moon: MoonTable, session: Session, csv: Str) {
   night = Night(site, ridges, sun, moon, session)  // Fails if the tables don't fit the session.
-  for object in tonight.parse_catalog(csv) {
+  objects = tonight.parse_catalog(csv)
+  for object in objects {
     assessment = tonight.assess(night, object)  // Its rating, eyepiece, windows and limit.
     for window in assessment.windows {
       (opens, closes) = (session.time_of(window.first), session.time_of(window.last))
       Console.print("{object.name}: {assessment.rating} from {opens} to {closes}")
     }
+  }
+
+  plan = tonight.make_plan(night, objects, PlanRequest { max_objects: 3, must_see: ["Sirius"] })
+  for slot in plan.slots {
+    Console.print("Show {objects[slot.row].name} at {session.time_of(slot.time.first)}")
   }
 }
 ```
@@ -113,6 +162,10 @@ pub fn show(site: Lodge, ridges: Horizon, sun: SunTable, moon: MoonTable, sessio
 `tonight.explain` puts a limit into words, and `tonight.write_list` writes the whole list. To do
 without the words, read an `Unmet` limit's `condition`, `longest_run` and `also`. The conditions are
 in src/conditions.stet, and NOTES.md has the finer rules.
+
+A `PlanRequest` also takes `omit`, and a `break_time`, which `tonight.break_in` makes from the
+lodge's times. A plan has its `slots`, its `break_time` and the must-sees that were `left_out`, and
+`tonight.write_plan` writes it as the command does.
 
 ## What's proved, and what isn't
 These are proved of every assessment that `tonight.assess` returns. They speak of sampled minutes,
@@ -145,6 +198,15 @@ src/rules.stet says what each threshold means.
   no object rates higher with that one. This starts from the rows once they're read, and covers
   sorting and interpolating them, the phase curve and floating-point rounding.
 
+These are proved of every plan that `tonight.make_plan` returns:
+- Every slot lies within a window that `assess` gives its object, has time for the setup and every
+  guest's turn, and overlaps neither another slot nor the break.
+- There are at most N slots. No object comes twice, and no skip or omitted object comes at all.
+- Unless there are N, no other object that isn't omitted would fit with them, however they were
+  rearranged.
+- A must-see has no slot only if it can't fit with the earlier must-sees that have one. Those with
+  no slot are just the ones in `left_out`.
+
 These are only tested:
 - Positions, against Meeus's worked examples, and the model of light, against published figures.
 - That the sun and the moon are in the right place between two rows, and lit by the right amount.
@@ -157,7 +219,11 @@ These are only tested:
   better rating. src/plain_model.tests compares 1,500 generated lodges with a plain version of these
   pages, apart from the few where a minute is too close to call.
 - Why no eyepiece suits an object, and that `assess` returns at all, without a panic.
-- Reading the files, local times, and the printed list.
+- Which objects a plan prefers, and that its slots are as early as they can be, in the right order.
+  src/plain_plan.tests compares 2,000 generated evenings, of up to 7 slots, with a search of every
+  order.
+- That `make_plan` refuses just the requests that it should, and otherwise returns, without a panic.
+- Reading the files and the options, local times, and the printed list and running order.
 
 The range of each input is checked as it's read. Brightness is a model of a clear sky and an average
 eye, so tune the thresholds against what guests really see. It knows nothing of clouds or dust.

@@ -38,3 +38,5 @@ END
 stet run src/main.stet > list
 grep -qx 'Orion Nebula: showpiece from 2027-01-09T02:22:00.000Z to 2027-01-09T04:30:00.000Z' list
 test "$(grep -c ' from ' list)" = 8
+grep -qx 'Show Sirius at 2027-01-09T02:51:00.000Z' list
+test "$(grep -c '^Show ' list)" = 3

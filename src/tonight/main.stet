@@ -22,9 +22,6 @@ data Options {
   omit: List<Text>,      // an object to keep out of the plan
   breaks: Breaks,        // one time that the plan keeps free
 }
-  where plan is not none or must_see.is_empty(), "--must needs --plan",
-    plan is not none or omit.is_empty(), "--omit needs --plan",
-    plan is not none or breaks.is_empty(), "--break needs --plan"
 
 Options is cli.Cli {
   folder as "FOLDER",
@@ -34,6 +31,15 @@ Options is cli.Cli {
   must_see as "--must NAME",
   omit as "--omit NAME",
   breaks as "--break HH:MM-HH:MM"
+}
+
+// With a `where` on Options in its place, stet couldn't tell that only FOLDER is read.
+fn Options.given_without_plan(self) -> Str? {
+  if @plan is not none { return none }
+  if not @must_see.is_empty() { return "--must" }
+  if not @omit.is_empty() { return "--omit" }
+  if not @breaks.is_empty() { return "--break" }
+  none
 }
 
 // This is a list so that a second break is refused. It would otherwise replace the first.
@@ -101,6 +107,10 @@ fn print_help(asked: cli.Error) -> u8 {
 fn main() -> u8 {
   options = cli.read<Options>("tonight", prints_help: false) catch e {
     return if e.reason == :help { print_help(e) } else { cli.report(e) }
+  }
+
+  if options.given_without_plan() is some(option) {
+    return complain(2, "{option} needs --plan (see --help)")
   }
 
   list = list_for(options) catch e { return complain(2, "{e}") }

@@ -1,7 +1,12 @@
 # Notes
 
 ## Open questions
-None.
+- What should `--round` do when a slot can't take its next round time? The ticket always moves it
+  there, which can put it, or a later slot, outside its windows, in the break or past the session's
+  end. On the example evening, `--plan 12 --round 10` would show the Crab Nebula at 21:30-21:53, after
+  the session. Rule 9 forbids that, and rule 12 forbids dropping or swapping objects. For now, such a
+  slot takes a later round time if one works, and is otherwise left at a time that isn't round, with
+  no warning (see the end of this page). Would the guide rather have a warning, or a refusal?
 
 ## Rules that must always hold
 1. An object that's even partly behind a ridge is never recommended at that time.
@@ -23,6 +28,8 @@ None.
 10. Unless a running order has as many objects as were asked for, no other that isn't omitted would
     fit with them, however they were rearranged.
 11. A must-see is left out only if it can't fit with the earlier must-sees that were kept.
+12. Rounding never changes which objects are shown, or their order. Rules 9 to 11 hold of a rounded
+    running order too.
 
 ## Other rules
 - Both ends of a window are sampled, so 20 minutes take 21 good samples. The group's time is rounded
@@ -59,3 +66,9 @@ None.
   "no room in" gives its windows as the list does, with nothing cut out for the break.
 - An object's highest minute is taken over the whole session, even outside its windows or in the
   break. If several minutes are equally high, it's the first.
+- A round time is one when the lodge's clocks show a multiple of M minutes past the hour, and no
+  seconds. Rounding is refused if the session starts even a fraction of a second past the minute.
+- Slots are rounded in time order, and keep their length. None starts before its old start, or
+  before the new end of the one before it. Each takes the first round time at which it keeps rule 9
+  and the later slots still can, at round times or not. That may be after the break, or in a later
+  window. If there's no such round time, it takes the first such minute.

@@ -202,7 +202,7 @@ fn Timetable.earliest_end(self, rows: [Size], subset: Subset, earliest: [Size?])
   best
 }
 
-fn Timetable.first_start(self, row: Size, from: Size) -> Size? {
+pub fn Timetable.first_start(self, row: Size, from: Size) -> Size? {
   claim every start: Size {
     if @allows(row, start) and start >= from { result is some(first) and first <= start }
   }
@@ -211,7 +211,7 @@ fn Timetable.first_start(self, row: Size, from: Size) -> Size? {
 }
 
 // Returns the start of the row's last slot that ends by the deadline.
-fn Timetable.last_start(self, row: Size, deadline: Size) -> Size? {
+pub fn Timetable.last_start(self, row: Size, deadline: Size) -> Size? {
   claim every start: Size {
     if @allows(row, start) and start + @slot_length <= deadline {
       result is some(last) and start <= last

@@ -162,6 +162,7 @@ pub type FieldPercent = optics.FieldPercent
 pub type Magnification = optics.Magnification
 pub type Millimeters = optics.Millimeters
 pub type PlanSize = request.PlanSize
+pub type RoundMinutes = request.RoundMinutes
 pub type Bearing = sphere.Bearing
 pub type Distance = sphere.Distance
 pub type Elevation = sphere.Elevation

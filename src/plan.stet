@@ -3,6 +3,7 @@ import ./catalog { SkyObject }
 import ./night { Night }
 import ./rating { Assessment }
 import ./request { Break, NamedRows, PlanRequest, PlanSize }
+import ./rounding
 import ./runs { Run }
 import ./timetable { Arrangement, Timetable, are_distinct, has_no_overlap, places, places_all }
 
@@ -92,11 +93,12 @@ pub fn make(night: Night, objects: [SkyObject], wanted: PlanRequest) -> Plan {
 
   named = wanted.rows_in(objects)
   if wanted.break_time is some(pause) { pause.check_against(night.session) }
+  is_round = wanted.round_to.map(step => rounding.round_minutes(night.lodge, night.session, step))
 
   assessments = objects.map(object => rating.assess(night, object))
   timetable = timetable_for(night, assessments, wanted.break_time)
   chosen = choose(timetable, objects, assessments, named, wanted.max_objects)
-  slots = slots_for(timetable, assessments, sinking_first(night, objects, chosen))
+  slots = slots_for(timetable, assessments, sinking_first(night, objects, chosen), is_round)
   prove every row in named.omitted { wanted.omit.has(objects[row].name) }
   prove every starts: Arrangement {
     if every slot in slots { places(starts, slot.row) } { places_all(starts, chosen) }
@@ -224,7 +226,12 @@ fn highest_minute(night: Night, object: SkyObject) -> Int {
     else panic("the session's start is always sampled")
 }
 
-fn slots_for(timetable: Timetable, assessments: [Assessment], rows: [Size]) -> List<Slot> {
+fn slots_for(
+  timetable: Timetable,
+  assessments: [Assessment],
+  rows: [Size],
+  is_round: List<Bool>?,
+) -> List<Slot> {
   proved require are_distinct(rows)
 
   claim result.size == rows.size and every row: Size { has_slot(result, row) == rows.has(row) }
@@ -237,7 +244,9 @@ fn slots_for(timetable: Timetable, assessments: [Assessment], rows: [Size]) -> L
       and identical(slot.assessment, assessments[slot.row])
   }
 
-  timetable.arrange(rows).map(turn => Slot {
+  var turns = timetable.arrange(rows)
+  if is_round is some(minutes) { turns = rounding.round(timetable, turns, minutes) }
+  turns.map(turn => Slot {
     row: turn.row,
     time: Run { first: turn.start, last: turn.start + timetable.slot_length },
     assessment: assessments[turn.row],

@@ -78,3 +78,28 @@ test "a break may take the whole session, but no more, and has to take some of i
   expect starts_around(110m, 120m + 1s) fails request.BadRequest.break_outside_session
   expect starts_around(10m, each(10m, 9m)) fails request.BadRequest.empty_break
 }
+
+// Rounds slots of 20 minutes to quarters of an hour.
+fn rounded_starts(objects: [SkyObject], break_time: Break? = none) -> List<Size> {
+  wanted = PlanRequest { max_objects: 12, break_time, round_to: 15 }
+  make(Scene {}.night(), objects, wanted).slots.map(slot => slot.time.first)
+}
+
+test "rounding pushes no slot past the session's end" {
+  stars = List.filled(6, star("A", 50.0))
+  expect rounded_starts(stars[..4]) == [0, 30, 60, 90]
+  expect rounded_starts(stars[..5]) == [0, 30, 60, 80, 100]
+  expect rounded_starts(stars) == [0, 20, 40, 60, 80, 100]
+}
+
+// The sinking stars are showpieces for 47 minutes.
+test "rounding pushes no slot out of its window" {
+  expect rounded_starts([star("A", 138.0), star("B", 138.0), star("C", 50.0)]) == [0, 20, 45]
+}
+
+test "a slot that would be rounded into the break goes after it, if there's room" {
+  stars = List.filled(4, star("A", 50.0))
+  pause = Break { start: fixtures.start + 45m, end: fixtures.start + 65m }
+  expect rounded_starts(stars[..2], pause) == [0, 75]
+  expect rounded_starts(stars, pause) == [0, 20, 75, 95]
+}

@@ -4,6 +4,7 @@ import ./night { Session }
 import ./timetable
 
 pub type PlanSize = Int where 1 <= it <= 12, "must be 1 to 12"
+pub type RoundMinutes = Int where it == 5 or it == 10 or it == 15, "must be 5, 10 or 15"
 
 // A time that no slot overlaps, though slots may touch its ends.
 pub data Break { start: Moment, end: Moment }
@@ -13,6 +14,9 @@ pub data PlanRequest {
   must_see: List<Text> = [],  // If they don't all fit, the earlier ones are kept.
   omit: List<Text> = [],
   break_time: Break? = none,
+
+  // Where they can, slots start when the lodge's clocks show a multiple of this many minutes.
+  round_to: RoundMinutes? = none,
 }
 
 pub type BadRequest =
@@ -22,6 +26,8 @@ pub type BadRequest =
   | repeated_name(Text)
   | break_outside_session
   | empty_break
+  | start_between_minutes
+  | no_clock_to_round_by
 
 BadRequest is Shown {
   fn text(self) -> Text {
@@ -32,6 +38,8 @@ BadRequest is Shown {
       :repeated_name(name) => "\"{name}\" is given twice, as a must-see or to omit"
       :break_outside_session => "the break isn't wholly within the session"
       :empty_break => "the break doesn't end after it starts"
+      :start_between_minutes => "round times need a session that starts on a whole minute"
+      :no_clock_to_round_by => "round times need a time_zone such as America/Phoenix"
     }
   }
 }

@@ -1,5 +1,27 @@
 // Moves a running order's slots to round times, as far as their windows and the break allow.
+import zone { Zone }
+import ./local_time
+import ./lodge { Lodge }
+import ./night { Session }
+import ./request { BadRequest, RoundMinutes }
 import ./timetable { Timetable, Turn }
+
+// Returns whether the lodge's clocks show a round time at each sampled minute. Each is looked up,
+// since the clocks may change by something other than a multiple of the step.
+pub fn round_minutes(lodge: Lodge, session: Session, step: RoundMinutes) -> List<Bool> {
+  clock = local_time.clock_of(lodge) catch _ { fail BadRequest.no_clock_to_round_by }
+  if whole_minute(clock, session.start) is none { fail BadRequest.start_between_minutes }
+
+  List.filled_by(session.minutes() + 1, minute => {
+    whole_minute(clock, session.time_of(minute)) is some(shown) and shown % step == 0
+  })
+}
+
+// Returns how many minutes past the hour the clocks show, or none if they're between two.
+fn whole_minute(clock: Zone, time: Moment) -> Int? {
+  shown = clock.to_local(time).time
+  if shown.second == 0 and time == time.round_down(1s) { shown.minute } else { none }
+}
 
 // Moves each turn to the first round minute at which it's allowed and the later turns still fit. If
 // there's none, it moves only as far as it has to. `is_round` has an entry for each sampled minute.

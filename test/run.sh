@@ -17,6 +17,9 @@ evening 2027-01-08 --plan 12 --must Pleiades --must Sirius --omit "Orion Nebula"
   --break 20:00-20:20 > out
 diff "$here/plan.out" out
 
+evening 2027-01-08 --plan 4 --must Pleiades --break 19:50-20:07 --round 5 > out
+diff "$here/rounded.out" out
+
 evening 2027-01-22 > out
 grep -q '^M33  *washed out by the moon' out
 

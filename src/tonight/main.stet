@@ -1,5 +1,5 @@
 // tonight FOLDER --date DATE --from HH:MM --to HH:MM --guests N
-//   [--plan N [--must NAME]... [--omit NAME]... [--break HH:MM-HH:MM]]
+//   [--plan N [--must NAME]... [--omit NAME]... [--break HH:MM-HH:MM] [--round M]]
 //
 // Reads a lodge's files and prints the night's list, or a running order. This is the only module
 // that uses ports.
@@ -7,7 +7,7 @@ import cli
 import io
 import system
 import time { Date, TimeOfDay }
-import tonight { Guests, Night, PlanRequest, PlanSize }
+import tonight { Guests, Night, PlanRequest, PlanSize, RoundMinutes }
 
 // Rates sky objects for an evening session. FOLDER holds lodge.json, catalog.csv, horizon.csv,
 // sun.csv and moon.csv.
@@ -21,6 +21,7 @@ data Options {
   must_see: List<Text>,  // an object to plan first
   omit: List<Text>,      // an object to keep out of the plan
   breaks: Breaks,        // one time that the plan keeps free
+  round: RoundMinutes?,  // start slots at multiples of 5, 10 or 15 minutes, where they fit
 }
 
 Options is cli.Cli {
@@ -30,7 +31,8 @@ Options is cli.Cli {
   to as "--to HH:MM",
   must_see as "--must NAME",
   omit as "--omit NAME",
-  breaks as "--break HH:MM-HH:MM"
+  breaks as "--break HH:MM-HH:MM",
+  round as "--round M"
 }
 
 // With a `where` on Options in its place, stet couldn't tell that only FOLDER is read.
@@ -39,6 +41,7 @@ fn Options.given_without_plan(self) -> Str? {
   if not @must_see.is_empty() { return "--must" }
   if not @omit.is_empty() { return "--omit" }
   if not @breaks.is_empty() { return "--break" }
+  if @round is not none { return "--round" }
   none
 }
 
@@ -86,7 +89,14 @@ fn list_for(options: Options) -> Text {
 
   break_time =
     options.breaks.first().map(span => tonight.break_in(clock, session, span.from, span.to))
-  wanted = PlanRequest { max_objects, must_see: options.must_see, omit: options.omit, break_time }
+  wanted = PlanRequest {
+    max_objects,
+    must_see: options.must_see,
+    omit: options.omit,
+    break_time,
+    round_to: options.round,
+  }
+
   tonight.write_plan(night, objects, tonight.make_plan(night, objects, wanted), clock)
 }
 

@@ -5,6 +5,7 @@ const example = embed "../../example/"
 const new_moon_list: Str = embed "../../test/new_moon.out"
 const full_moon_list: Str = embed "../../test/full_moon.out"
 const running_order: Str = embed "../../test/plan.out"
+const rounded_order: Str = embed "../../test/rounded.out"
 
 const new_moon = "example --date 2027-01-08 --from 18:30 --to 21:30 --guests 12"
 
@@ -338,5 +339,133 @@ test "the help doesn't offer a second break" with scenarios {
     expect help.exit_code == 0
     expect help.stdout.contains("to plan first (can be repeated)\n")
     expect help.stdout.contains("  --break HH:MM-HH:MM  one time that the plan keeps free\n")
+  })
+}
+
+test "rounding moves the slots, and leaves the break and the must-sees alone" with scenarios {
+  with_example(() => {
+    options = "--plan 4 --must Pleiades --break 19:50-20:07 --round 5"
+    expect run_command("{new_moon} {options}") == CommandResult { stdout: rounded_order }
+  })
+}
+
+test "each rounded slot waits for the one before it" with scenarios {
+  with_example(() => {
+    expect planned("--plan 12 --round 5") == [
+      "RUNNING ORDER (7)",
+      "18:30-18:53 M15",
+      "18:55-19:18 M33",
+      "19:20-19:43 Almach",
+      "19:45-20:08 Double Cluster",
+      "20:10-20:33 Orion Nebula",
+      "20:35-20:58 Sirius",
+      "21:00-21:23 Crab Nebula",
+    ]
+  })
+}
+
+test "round times aren't counted from the session's start" with scenarios {
+  with_example(() => {
+    session = new_moon.replace("18:30", "18:37")
+    expect planned("--plan 3", session)[1..]
+      == ["18:37-19:00 Almach", "19:00-19:23 Double Cluster", "19:23-19:46 Orion Nebula"]
+    expect planned("--plan 3 --round 15", session)[1..]
+      == ["18:45-19:08 Almach", "19:15-19:38 Double Cluster", "19:45-20:08 Orion Nebula"]
+  })
+}
+
+test "slots that are already at round times stay there" with scenarios {
+  with_example(() => {
+    options = `--plan 2 --must Almach --must "Double Cluster" --round 10`
+    expect planned(options, new_moon.replace("12", "10"))[1..]
+      == ["18:30-18:50 Almach", "18:50-19:10 Double Cluster"]
+  })
+}
+
+test "rounding carries on past midnight" with scenarios {
+  with_example(() => {
+    late = "example --date 2027-01-08 --from 23:20 --to 01:00 --guests 12"
+    expect planned("--plan 3 --round 10", late)[1..]
+      == ["23:20-23:43 Orion Nebula", "23:50-00:13 Almach", "00:20-00:43 Double Cluster"]
+  })
+}
+
+test "round times are the lodge's own, even 45 minutes off UTC's" with scenarios {
+  with_example(() => {
+    change_setting("America/Phoenix", "Asia/Kathmandu")
+    session = "example --date 2027-01-09 --from 07:15 --to 10:15 --guests 12"
+    expect planned("--plan 3 --round 10", session)[1..]
+      == ["07:20-07:43 Almach", "07:50-08:13 Double Cluster", "08:20-08:43 Orion Nebula"]
+  })
+}
+
+test "an empty running order can be rounded" with scenarios {
+  with_example(() => {
+    expect planned("--plan 5 --round 5", new_moon.replace("21:30", "18:45"))
+      == ["RUNNING ORDER (0)"]
+  })
+}
+
+// If each took its next round time, the Crab Nebula would start as the session ends.
+test "an evening that's too full to round keeps all its objects" with scenarios {
+  with_example(() => {
+    expect planned("--plan 12 --round 10") == [
+      "RUNNING ORDER (7)",
+      "18:30-18:53 M15",
+      "19:00-19:23 M33",
+      "19:30-19:53 Almach",
+      "19:53-20:16 Double Cluster",
+      "20:20-20:43 Orion Nebula",
+      "20:43-21:06 Sirius",
+      "21:06-21:29 Crab Nebula",
+    ]
+  })
+}
+
+// Its window closes at 18:54.
+test "M15 isn't rounded to a time when it's behind the ridge" with scenarios {
+  with_example(() => {
+    session = new_moon.replace("18:30", "18:31")
+    expect planned("--plan 2 --must M15 --must Almach --round 5", session)[1..]
+      == ["18:31-18:54 M15", "18:55-19:18 Almach"]
+  })
+}
+
+test "the Orion Nebula is rounded to after a break, and not into it" with scenarios {
+  with_example(() => {
+    expect planned("--plan 3 --break 19:45-20:07")[3..]
+      == ["19:22-19:45 Orion Nebula", "19:45-20:07 break"]
+    expect planned("--plan 3 --break 19:45-20:07 --round 5")[3..]
+      == ["19:45-20:07 break", "20:10-20:33 Orion Nebula"]
+  })
+}
+
+test "a repeated --plan or --round takes its last value" with scenarios {
+  with_example(() => {
+    expect planned("--plan 2 --round 15 --plan 12 --round 5") == planned("--plan 12 --round 5")
+  })
+}
+
+test "rounding that's wrongly asked for is refused" with scenarios {
+  with_example(() => {
+    expect run_command("{new_moon} --round 5") == refusal("--round needs --plan (see --help)")
+    for step in [0, 7, 20] {
+      expect run_command("{new_moon} --plan 3 --round {step}")
+        == refusal("--round: must be 5, 10 or 15 (see --help)")
+    }
+
+    // The second session has no slots to move.
+    for from in ["18:30:40", "21:20:00.5"] {
+      expect run_command(new_moon.replace("18:30", "{from} --plan 3 --round 5"))
+        == refusal("round times need a session that starts on a whole minute")
+    }
+  })
+}
+
+test "the help gives --round" with scenarios {
+  with_example(() => {
+    expect run_command("--help").stdout
+      .lines()
+      .has("  --round M            start slots at multiples of 5, 10 or 15 minutes, where they fit")
   })
 }

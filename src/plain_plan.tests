@@ -4,9 +4,10 @@ import random
 import ./catalog { SkyObject }
 import ./fixtures { Scene, between, listed, risen_by }
 import ./night { Night }
-import ./plan
+import ./plan { Plan, Slot }
 import ./rating { Assessment }
 import ./request { Break, PlanRequest }
+import ./runs { Run }
 
 data Evening {
   night: Night,
@@ -137,4 +138,66 @@ test "a plan is the one that trying every order gives" {
 
   // The evenings have to keep reaching the hard cases.
   expect 400 < full < 1_600 and crowded_out > 50 and in_later_window > 50
+}
+
+// Returns whether these slots could go in this order, with none earlier than it is now.
+fn Evening.fit_in_order(self, slots: [Slot], from: Int) -> Bool {
+  slot = slots.first() else return true
+  for start in max(from, slot.time.first)..@night.session.minutes() {
+    if @allows(slot.row, start) {
+      return @fit_in_order(slots[1..], start + slot.time.minutes())
+    }
+  }
+
+  false
+}
+
+// Moves each slot to its next round time, whether it fits or not. The session starts on the hour.
+fn next_round_times(slots: [Slot], from: Int, step: Int) -> List<Int> {
+  slot = slots.first() else return []
+  start = max(from, slot.time.first).round_up(step)
+  [start] + next_round_times(slots[1..], start + slot.time.minutes(), step)
+}
+
+// Gives each slot the first start that works, preferring a round one.
+fn Evening.safe_round_times(self, slots: [Slot], from: Int, step: Int) -> List<Int> {
+  slot = slots.first() else return []
+  options = List
+    .filled_by(@night.session.minutes(), minute => minute)
+    .filter(minute => minute >= max(from, slot.time.first) and @allows(slot.row, minute))
+    .filter(minute => @fit_in_order(slots[1..], minute + slot.time.minutes()))
+  start = options.first_where(minute => minute % step == 0) else options[0]
+  [start] + @safe_round_times(slots[1..], start + slot.time.minutes(), step)
+}
+
+test "slots take their next round times if those all work, and nothing else in a plan changes" {
+  set_time_limit(120s)
+  var plainly_moved = 0, moved_further = 0, not_all_round = 0
+  for seed in 0..2_000 {
+    (evening, step) = (draw(seed), [5, 10, 15][seed % 3])
+    before = plan.make(evening.night, evening.objects, evening.wanted)
+    next = next_round_times(before.slots, 0, step)
+    all_work =
+      List.filled_by(next.size, i => i).all(i => evening.allows(before.slots[i].row, next[i]))
+    starts = if all_work { next } else { evening.safe_round_times(before.slots, 0, step) }
+    slots = List.filled_by(starts.size, i => {
+      time = Run { first: starts[i], last: starts[i] + before.slots[i].time.minutes() }
+      Slot { ..before.slots[i], time }
+    })
+
+    wanted = PlanRequest { ..evening.wanted, round_to: step }
+    expect (seed, plan.make(evening.night, evening.objects, wanted))
+      == (seed, Plan { ..before, slots })
+
+    if all_work {
+      if slots != before.slots { plainly_moved += 1 }
+    } else if starts.all(start => start % step == 0) {
+      moved_further += 1
+    } else {
+      not_all_round += 1
+    }
+  }
+
+  // The evenings have to keep reaching each case.
+  expect plainly_moved > 500 and moved_further > 25 and not_all_round > 500
 }

@@ -26,9 +26,32 @@ fn whole_minute(clock: Zone, time: Moment) -> Int? {
 // Moves each turn to the first round minute at which it's allowed and the later turns still fit. If
 // there's none, it moves only as far as it has to. `is_round` has an entry for each sampled minute.
 pub fn round(timetable: Timetable, turns: [Turn], is_round: [Bool]) -> List<Turn> {
+  // The same rows come in the same order. None is earlier than it was, or at a time that it can't
+  // be.
+  claim is_delay_of(result, turns, timetable)
+
+  // If they could all be at round minutes, they are, and each is at the first that it could be.
+  claim every other: List<Turn> {
+    if is_delay_of(other, turns, timetable)
+        and end_in_time(other, timetable)
+        and are_round(other, is_round) {
+      are_round(result, is_round) and every i, turn in result { turn.start <= other[i].start }
+    }
+  }
+
   latest = latest_starts(timetable, turns)
   var moved = List<Turn>(), now: Size = 0
   for i, turn in turns {
+    invariant is_delay_of(moved, turns[..i], timetable)
+    invariant now == if i == 0 { 0 } else { moved[i - 1].start + timetable.slot_length }
+    invariant every other: List<Turn> {
+      if is_delay_of(other, turns, timetable)
+          and end_in_time(other, timetable)
+          and are_round(other, is_round) {
+        are_round(moved, is_round) and every done in 0..i { moved[done].start <= other[done].start }
+      }
+    }
+
     soonest = timetable.first_start(turn.row, max(turn.start, now)) else panic("room was left")
     start = first_round_start(timetable, turn.row, soonest, latest[i], is_round) else soonest
     moved.push(Turn { row: turn.row, start })
@@ -40,8 +63,22 @@ pub fn round(timetable: Timetable, turns: [Turn], is_round: [Bool]) -> List<Turn
 
 // Returns the latest that each turn can start, with the later ones still after it in this order.
 fn latest_starts(timetable: Timetable, turns: [Turn]) -> List<Size> {
+  claim result.size == turns.size
+  claim every other: List<Turn> {
+    if is_delay_of(other, turns, timetable) and end_in_time(other, timetable) {
+      every i, turn in other { turn.start <= result[i] }
+    }
+  }
+
   var latest = List.filled(turns.size, Size(0)), deadline = timetable.minutes
   for i, turn in reverse turns {
+    invariant every other: List<Turn> {
+      if is_delay_of(other, turns, timetable) and end_in_time(other, timetable) {
+        (every later in i..turns.size { other[later].start <= latest[later] })
+          and every earlier in 0..i { other[earlier].start + timetable.slot_length <= deadline }
+      }
+    }
+
     deadline = timetable.last_start(turn.row, deadline) else panic("the turns fit as they are")
     latest[i] = deadline
   }
@@ -56,9 +93,41 @@ fn first_round_start(
   latest: Size,
   is_round: [Bool],
 ) -> Size? {
+  claim if result is some(start) {
+    soonest <= start <= latest
+      and start < is_round.size
+      and is_round[start]
+      and timetable.allows(row, start)
+  }
+
+  claim every start, is_on_time in is_round {
+    if soonest <= start <= latest and is_on_time and timetable.allows(row, start) {
+      result is some(first) and first <= start
+    }
+  }
+
   for start in soonest..latest + 1 {
     if is_round[start] and timetable.can_start[row][start] { return start }
   }
 
   none
+}
+
+// `moved` has the same rows in the same order, at allowed times that are no earlier, with no
+// overlap.
+pub spec fn is_delay_of(moved: [Turn], turns: [Turn], timetable: Timetable) -> Bool {
+  moved.size == turns.size and every i, turn in moved {
+    turn.row == turns[i].row
+      and turn.start >= turns[i].start
+      and timetable.allows(turn.row, turn.start)
+      and every earlier in 0..i { moved[earlier].start + timetable.slot_length <= turn.start }
+  }
+}
+
+pub spec fn are_round(turns: [Turn], is_round: [Bool]) -> Bool {
+  every turn in turns { turn.start < is_round.size and is_round[turn.start] }
+}
+
+pub spec fn end_in_time(turns: [Turn], timetable: Timetable) -> Bool {
+  every turn in turns { turn.start + timetable.slot_length <= timetable.minutes }
 }

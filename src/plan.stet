@@ -110,6 +110,22 @@ pub fn make(night: Night, objects: [SkyObject], wanted: PlanRequest) -> Plan {
   Plan { slots, break_time: wanted.break_time, left_out }
 }
 
+// Rounding never changes which objects are shown, or their order, and makes no slot earlier.
+pub proof fn rounding_only_delays(night: Night, objects: [SkyObject], wanted: PlanRequest) {
+  spec unrounded = PlanRequest { ..wanted, round_to: none }
+
+  claim if make(night, objects, wanted) returns rounded
+      and make(night, objects, unrounded) returns plain {
+    rounded.slots.size == plain.slots.size and every i, slot in rounded.slots {
+      slot.row == plain.slots[i].row and slot.time.first >= plain.slots[i].time.first
+    }
+  }
+
+  prove if wanted.rows_in(objects) returns a and unrounded.rows_in(objects) returns b {
+    a.must_see == b.must_see and a.omitted == b.omitted and identical(a, b)
+  }
+}
+
 fn timetable_for(night: Night, assessments: [Assessment], break_time: Break?) -> Timetable {
   claim result.slot_length == night.minutes_needed() and result.can_start.size == assessments.size
   claim every row, assessment in assessments {
@@ -236,6 +252,12 @@ fn slots_for(
 
   claim result.size == rows.size and every row: Size { has_slot(result, row) == rows.has(row) }
   claim are_one_at_a_time(result)
+  claim every i, turn in timetable.arrange(rows) {
+    start = result[i].time.first
+    result[i].row == turn.row
+      and if is_round is none { start == turn.start } else { start >= turn.start }
+  }
+
   claim every slot in result {
     rows.has(slot.row)
       and timetable.allows(slot.row, slot.time.first)

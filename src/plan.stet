@@ -5,7 +5,9 @@ import ./rating { Assessment }
 import ./request { Break, NamedRows, PlanRequest, PlanSize }
 import ./rounding
 import ./runs { Run }
-import ./timetable { Arrangement, Timetable, are_distinct, has_no_overlap, places, places_all }
+import ./timetable {
+  Arrangement, Timetable, Turn, are_distinct, has_no_overlap, places, places_all,
+}
 
 // One object's time at the telescope.
 pub data Slot {
@@ -121,8 +123,48 @@ pub proof fn rounding_only_delays(night: Night, objects: [SkyObject], wanted: Pl
     }
   }
 
-  prove if wanted.rows_in(objects) returns a and unrounded.rows_in(objects) returns b {
+  names_the_same_rows(objects, wanted)
+}
+
+// If the slots could all be delayed to round times, they are, each to the first that it could have.
+pub proof fn rounds_all_if_it_can(
+  night: Night,
+  objects: [SkyObject],
+  wanted: PlanRequest,
+  other: List<Turn>,
+) {
+  spec unrounded = PlanRequest { ..wanted, round_to: none }
+
+  claim if wanted.round_to is some(step)
+      and rounding.round_minutes(night.lodge, night.session, step) returns is_round
+      and make(night, objects, wanted) returns rounded
+      and make(night, objects, unrounded) returns plain
+      and could_delay_to(other, night, plain)
+      and rounding.are_round(other, is_round) {
+    every i, slot in rounded.slots {
+      is_round[slot.time.first] and slot.time.first <= other[i].start
+    }
+  }
+
+  names_the_same_rows(objects, wanted)
+}
+
+proof fn names_the_same_rows(objects: [SkyObject], wanted: PlanRequest) {
+  spec unrounded = PlanRequest { ..wanted, round_to: none }
+
+  claim if wanted.rows_in(objects) returns a and unrounded.rows_in(objects) returns b {
     a.must_see == b.must_see and a.omitted == b.omitted and identical(a, b)
+  }
+}
+
+// The plan's slots could start at these times, which are no earlier, and still keep the rules.
+spec fn could_delay_to(turns: [Turn], night: Night, made: Plan) -> Bool {
+  turns.size == made.slots.size and every i, turn in turns {
+    turn.row == made.slots[i].row
+      and turn.start >= made.slots[i].time.first
+      and is_slot(night, made.slots[i].assessment.windows, made.break_time, turn.start)
+      and turn.start + night.minutes_needed() <= night.session.minutes()
+      and every earlier in 0..i { turns[earlier].start + night.minutes_needed() <= turn.start }
   }
 }
 
@@ -130,7 +172,8 @@ fn timetable_for(night: Night, assessments: [Assessment], break_time: Break?) ->
   claim result.slot_length == night.minutes_needed() and result.can_start.size == assessments.size
   claim every row, assessment in assessments {
     every start: Size {
-      if result.allows(row, start) { is_slot(night, assessment.windows, break_time, start) }
+      result.allows(row, start)
+        == (start <= result.minutes and is_slot(night, assessment.windows, break_time, start))
     }
   }
 
@@ -264,6 +307,20 @@ fn slots_for(
       and slot.time.last == slot.time.first + timetable.slot_length
       and slot.row < assessments.size
       and identical(slot.assessment, assessments[slot.row])
+  }
+
+  claim if is_round is some(minutes) {
+    every other: List<Turn> {
+      if rounding.is_delay_of(other, timetable.arrange(rows), timetable)
+          and rounding.end_in_time(other, timetable)
+          and rounding.are_round(other, minutes) {
+        every i, slot in result {
+          slot.time.first < minutes.size
+            and minutes[slot.time.first]
+            and slot.time.first <= other[i].start
+        }
+      }
+    }
   }
 
   var turns = timetable.arrange(rows)

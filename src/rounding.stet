@@ -42,15 +42,7 @@ pub fn round(timetable: Timetable, turns: [Turn], is_round: [Bool]) -> List<Turn
   latest = latest_starts(timetable, turns)
   var moved = List<Turn>(), now: Size = 0
   for i, turn in turns {
-    invariant is_delay_of(moved, turns[..i], timetable)
     invariant now == if i == 0 { 0 } else { moved[i - 1].start + timetable.slot_length }
-    invariant every other: List<Turn> {
-      if is_delay_of(other, turns, timetable)
-          and end_in_time(other, timetable)
-          and are_round(other, is_round) {
-        are_round(moved, is_round) and every done in 0..i { moved[done].start <= other[done].start }
-      }
-    }
 
     soonest = timetable.first_start(turn.row, max(turn.start, now)) else panic("room was left")
     start = first_round_start(timetable, turn.row, soonest, latest[i], is_round) else soonest

@@ -69,9 +69,10 @@ Pleiades  no eyepiece suits it: too large for the field
 | `--must NAME` | A must-see. Repeat it for up to N of them, the most wanted first. |
 | `--omit NAME` | An object to keep out. It can be repeated too. |
 | `--break HH:MM-HH:MM` | One time that no slot overlaps, though slots may touch its ends. It has to be wholly within the session, and end after it starts. |
+| `--round M` | Start slots at round times, where they fit. M is 5, 10 or 15, and the session has to start on a whole minute. |
 
 A name has to match just one row of the catalog exactly, and can only be given once. The command
-exits with 0 even if nothing fits.
+exits with 0 even if nothing fits. A repeated `--plan` or `--round` takes its last value.
 
 Each object gets one slot, which starts at a sampled minute and lies within one of its windows.
 Objects *fit* if, in some order, each can have a slot with no overlap.
@@ -82,6 +83,18 @@ Objects *fit* if, in some order, each can have a slot with no overlap.
 3. Only then are times fixed. Each slot starts as early as it can while the rest still fit after it.
    If several could start then, the one that's highest soonest goes first, so that sinking objects
    come before rising ones. Ties go by the catalog's order.
+
+### Round times
+With `--round M`, a time is *round* if the lodge's clocks show a multiple of M minutes past the hour.
+The running order is made as above. Then each slot in turn moves to the first round time that's no
+earlier than its old start, or than the new end of the slot before it. The objects, their order,
+each slot's length and the break's times stay the same.
+
+**A slot is never moved outside its windows, into the break or past the session's end,** or so far
+that a later one would be. It takes a later round time instead, which may be after the break or in
+its next window. If none works, it takes the first minute that does, so a full evening can have some
+starts that aren't round. On the example evening, `--plan 12 --round 10` gives 18:30, 19:00, 19:30,
+19:53, 20:20, 20:43 and 21:06. A smaller M or N may leave room to round them all.
 
 ## A lodge's folder
 Copy example/ and edit it. Its sun and moon tables are approximate, and cover January 2027. Angles
@@ -163,9 +176,10 @@ pub fn show(site: Lodge, ridges: Horizon, sun: SunTable, moon: MoonTable, sessio
 without the words, read an `Unmet` limit's `condition`, `longest_run` and `also`. The conditions are
 in src/conditions.stet, and NOTES.md has the finer rules.
 
-A `PlanRequest` also takes `omit`, and a `break_time`, which `tonight.break_in` makes from the
-lodge's times. A plan has its `slots`, its `break_time` and the must-sees that were `left_out`, and
-`tonight.write_plan` writes it as the command does.
+A `PlanRequest` also takes `omit`, a `break_time`, which `tonight.break_in` makes from the lodge's
+times, and `round_to`, which is the M of `--round` and goes by the lodge's `time_zone`. A plan has its
+`slots`, its `break_time` and the must-sees that were `left_out`, and `tonight.write_plan` writes it
+as the command does.
 
 ## What's proved, and what isn't
 These are proved of every assessment that `tonight.assess` returns. They speak of sampled minutes,
@@ -198,7 +212,7 @@ src/rules.stet says what each threshold means.
   no object rates higher with that one. This starts from the rows once they're read, and covers
   sorting and interpolating them, the phase curve and floating-point rounding.
 
-These are proved of every plan that `tonight.make_plan` returns:
+These are proved of every plan that `tonight.make_plan` returns, rounded or not:
 - Every slot lies within a window that `assess` gives its object, has time for the setup and every
   guest's turn, and overlaps neither another slot nor the break.
 - There are at most N slots. No object comes twice, and no skip or omitted object comes at all.
@@ -206,6 +220,9 @@ These are proved of every plan that `tonight.make_plan` returns:
   rearranged.
 - A must-see has no slot only if it can't fit with the earlier must-sees that have one. Those with
   no slot are just the ones in `left_out`.
+- Rounding never changes which objects are shown, or their order, and makes no slot earlier.
+- If the slots could all be delayed to round times and keep these rules, they are, each to the first
+  that it could have. Finding which minutes are round is only tested.
 
 These are only tested:
 - Positions, against Meeus's worked examples, and the model of light, against published figures.
@@ -222,6 +239,8 @@ These are only tested:
 - Which objects a plan prefers, and that its slots are as early as they can be, in the right order.
   src/plain_plan.tests compares 2,000 generated evenings, of up to 7 slots, with a search of every
   order.
+- Where slots go when they can't all be at round times. The same 2,000 evenings are rounded, and
+  compared with a plain version of the rule.
 - That `make_plan` refuses just the requests that it should, and otherwise returns, without a panic.
 - Reading the files and the options, local times, and the printed list and running order.
 

@@ -28,3 +28,8 @@ grep -qx 'RUNNING ORDER (12)' out
 # With an hour for each, only 11 fit after dusk, so every other object has to be ruled out.
 "$PROGRAM" lodge --date 2027-01-15 --from 18:00 --to 06:00 --guests 37 --plan 12 > out
 grep -qx 'RUNNING ORDER (11)' out
+
+# They leave too little time for all to be rounded, and none is dropped or swapped for it.
+"$PROGRAM" lodge --date 2027-01-15 --from 18:00 --to 06:00 --guests 37 --plan 12 --round 15 > rounded
+test "$(grep -o ' N[0-9].*' rounded)" = "$(grep -o ' N[0-9].*' out)"
+grep -qE '^..:(00|15|30|45)-' rounded

@@ -182,54 +182,63 @@ times, and `round_to`, which is the M of `--round` and goes by the lodge's `time
 as the command does.
 
 ## What's proved, and what isn't
-These are proved of every assessment that `tonight.assess` returns. They speak of sampled minutes,
-and take as given what was calculated for each: the positions, the object's width in azimuth, whether
-the moon is up and how far away, the sky's glow, and how much glow an object can stand.
-src/rules.stet says what each threshold means.
-- At every minute of a window, the object's lower edge clears the outline by `ridge_clearance` at
-  every azimuth that it spans. Its center is above the horizon, and at least a degree from the
-  center of a moon that's up.
-- At every minute of a window, the sun's center is at least a degree below a level horizon, and at
-  least a degree below every part of the outline.
-- Each of the guide's points is a corner of that outline, at its own azimuth and altitude.
-- Every minute of a window keeps each of the guide's thresholds for that rating, through the
-  eyepiece that's named. No condition asks for more than its threshold does, except that the ridge
-  is the highest nearby, as NOTES.md says, and that the sun has to be that far below the outline.
+The session is sampled once a minute, and the proofs speak only of those minutes. They take as given
+what was calculated for each: where the object, the sun and the moon are, how much azimuth the object
+spans, whether the moon is up and how far from the object, how bright the sky is, and how bright a
+sky the object can stand. Those calculations are only tested.
+
+**The proofs also trust the guide's files.** With a wrong longitude or sun table, objects can be
+recommended in daylight. With rows missing from the outline, they can be recommended behind a ridge.
+
+These are proved of every assessment that `tonight.assess` returns:
+- Throughout a window, the object's lower edge clears the outline by `ridge_clearance`, across its
+  whole width. Its center is above the horizon, and at least a degree from the center of a moon
+  that's up.
+- Throughout a window, the sun's center is at least a degree below a level horizon, and at least a
+  degree below every part of the outline.
+- None of the guide's points is dropped from the outline, or moved.
+- Throughout a window, the object meets each of the guide's thresholds for its rating, through the
+  eyepiece that's named. src/rules.stet says what each threshold means.
 - That eyepiece is one of the lodge's. Of those that frame the object, it wastes the least light,
   and then has the lowest power.
 - Every window has time for the setup and for every guest's turn, and ends within the session.
-- An object gets the best rating for which it has such a window, and only a skip has no window.
-  Every stretch that's long enough for that rating is reported, at its full length, in order and
-  once.
-- Everything but a showpiece has a limit. Either the session is too short, or the conditions before
-  the limiting one leave enough time, and adding that one doesn't. The moon is only the limit if all
-  the other conditions leave enough time.
-- A limit's run is the longest that's left. Its example is a real minute of the object's track, and
-  of those where that condition is the first to fail, it's the one with the object highest.
-- A limit's run with no `also` meets every condition of the rating that was missed, at every minute.
-  Otherwise `also` is the first condition that fails at some minute of it.
-- If two moon tables are both accepted, and differ only in that some rows of one are more fully lit,
-  no object rates higher with that one. This starts from the rows once they're read, and covers
-  sorting and interpolating them, the phase curve and floating-point rounding.
+- A minute is ruled out only by a threshold or a rule above, or because the object doesn't clear the
+  ridge that was found near it. That this ridge isn't taken to be too high is only tested.
+- An object gets the best rating for which it has a window, and only a skip has none. Every stretch
+  that earns that rating and is long enough is reported, at its full length, in order and once.
+- Everything but a showpiece has a *limit*, which keeps it from the next rating up. Either the
+  session is too short, or it's the first condition that leaves too little time when they're applied
+  one after another, in NOTES.md's order. The moon is only the limit if all the other conditions
+  leave enough time.
+- The stretch that a limit leaves is the longest that's left. The limit's example minute is the one
+  with the object highest, of those where that condition is the first to fail.
+- A stretch with no "also" meets every condition of the rating that was missed. Otherwise, "also"
+  names the first condition that fails somewhere in it.
+- A brighter moon never improves a rating. This compares any two moon tables that are accepted, and
+  that differ only in that some rows of one are more fully lit.
 
 These are proved of every plan that `tonight.make_plan` returns, rounded or not:
 - Every slot lies within a window that `assess` gives its object, has time for the setup and every
   guest's turn, and overlaps neither another slot nor the break.
-- There are at most N slots. No object comes twice, and no skip or omitted object comes at all.
+- There are at most N slots. No row of the catalog comes twice, and no skip or omitted object comes
+  at all. An object that's listed in two rows counts as two.
 - Unless there are N, no other object that isn't omitted would fit with them, however they were
   rearranged.
-- A must-see has no slot only if it can't fit with the earlier must-sees that have one. Those with
-  no slot are just the ones in `left_out`.
+- A must-see has no slot only if it can't fit with the earlier must-sees that have one. The plan's
+  `left_out` lists every must-see that has no slot, and nothing else.
 - Rounding never changes which objects are shown, or their order, and makes no slot earlier.
 - If the slots could all be delayed to round times and keep these rules, they are, each to the first
   that it could have. Finding which minutes are round is only tested.
+
+In these rules, an object fits only within the windows of its own rating. So a showpiece, even a
+must-see, can be left out while there's room at a time when it's only worthwhile.
 
 These are only tested:
 - Positions, against Meeus's worked examples, and the model of light, against published figures.
 - That the sun and the moon are in the right place between two rows, and lit by the right amount.
 - That a session is refused if the tables don't cover it or the moon is too dim for its place, and
   is otherwise accepted.
-- That the outline runs straight between the guide's points, and how much azimuth an object spans.
+- That the outline's height follows a straight line from each of the guide's points to the next.
 - That an object stays clear of the ridge between samples. Generated evenings follow its center
   every ten seconds, and the rim of a large one every thirty, by a separate calculation.
 - That a minute's ridge is no higher than it has to be, and that no other eyepiece would earn a
@@ -242,7 +251,8 @@ These are only tested:
 - Where slots go when they can't all be at round times. The same 2,000 evenings are rounded, and
   compared with a plain version of the rule.
 - That `make_plan` refuses just the requests that it should, and otherwise returns, without a panic.
-- Reading the files and the options, local times, and the printed list and running order.
+- Reading the files and the options, local times, and the printed list and running order, including
+  the reason that's given for a must-see that's left out.
 
 The range of each input is checked as it's read. Brightness is a model of a clear sky and an average
 eye, so tune the thresholds against what guests really see. It knows nothing of clouds or dust.

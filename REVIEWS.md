@@ -43,3 +43,46 @@ to 21:30 for 12 guests.
 6. **Dim clusters and very unequal doubles rate too well,** as README.md warns and the owner has
    already accepted. `NGC 188,cluster,00:47:28,+85:15,8.1,15,` is a showpiece, and still worthwhile at
    full moon. `Sirius B,double,06:45:09,-16:43,8.4,0.18,` is worthwhile.
+
+## 2027-01-08, second review, at 6829472
+**No bug found.** This looked where the first didn't, all through the built command:
+- 600 drawn evenings of 40 objects, at five sites, under every phase of the moon and with varied
+  skies and telescopes. A separate calculation gave the same rating, windows, eyepiece, place in the
+  list and reason, word for word, for all 24,000. It took the program's constants for light, so it
+  checks the arithmetic, and not how well they match a real sky.
+- A plan for each evening, with must-sees, omissions and a break, with and without `--round`. 276 had
+  8 to 12 slots, which is more than the tests compare. All matched a separate search.
+- Headings that differ only in case, span lines or follow a blank line; 100,000 columns; a million
+  blank rows; repeated JSON keys; UTF-16 and Latin-1; about 60 spellings of angles, times and zones;
+  control characters in names; and a full disk. Each was read as written, or refused.
+- A sun table of 525,600 rows in reverse takes under a second. A plan from 20,000 objects over 24
+  hours, with 10,000 omitted, takes 18 s.
+
+### For the owner to decide
+These are in addition to the six above, with the same lodge and session unless one says otherwise.
+Each exits with 0 and gives no warning. The worst come first.
+
+1. **Twilight is taken to be as bright in the east as over the sunset.** Real twilight is brighter on
+   the sun's side, so a setting object's short window can be promised too early. With the outline
+   `0,0`, from 18:00 to 19:00 for one guest, `West,star,21:45,-12:00,6,,` opens at 18:12, and
+   `East,star,05:00,-12:00,6,,` at 18:13. Should the model allow for direction, or README.md's Limits
+   say that it doesn't?
+2. **The glare close to the moon is hardly counted.** With `min_moon_distance` at 1, on 2027-01-21
+   from 22:00 to 23:00, `Near,cluster,08:00,+23:30,5,30,` is worthwhile throughout, though it comes
+   within 1.3° of a full moon. As I recall it, the cited paper has another formula within 10°, which
+   would give about 20 times the light there. I couldn't check that here. The example's 10° avoids
+   the matter. Should README.md warn against less?
+3. **`--round` can move a slot by over an hour and a half, to the far side of the break.** `--plan 2
+   --must Almach --must "Double Cluster" --break 19:20-20:30` gives 18:30 and 18:53. With `--round 15`,
+   the second is at 20:30, and nothing is shown from 18:53 to the break. README.md allows this, and it
+   belongs with the open question in NOTES.md. Should there be a limit on the delay?
+4. **The Orion Nebula is lost well before full moon.** README.md warns that it's a skip "at full
+   moon". It's one on all seven evenings from 2027-01-16, when the moon is 64 percent lit, to
+   2027-01-22. Should the example catalog list its core, as README.md advises?
+5. **A double's separation in arcseconds is taken as arcminutes.** Lists of doubles usually give
+   arcseconds. `Pair,double,02:03:54,+42:20,5.0,0.3,` is a showpiece at 40x, though a pair 0.3
+   arcseconds apart is too close for the aperture. Only the column's name gives the unit. Should
+   README.md point this out?
+6. **A row that's listed twice can be shown twice running.** With Almach's row repeated, `--plan 7
+   --omit "Orion Nebula"` has Almach at 19:16 and 19:39, and `--omit Almach` is refused. The ticket
+   for the running order asked for this, but rule 9 in NOTES.md still says "No object comes twice".

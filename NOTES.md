@@ -1,12 +1,7 @@
 # Notes
 
 ## Open questions
-- What should `--round` do when a slot can't take its next round time? The ticket always moves it
-  there, which can put it, or a later slot, outside its windows, in the break or past the session's
-  end. On the example evening, `--plan 12 --round 10` would show the Crab Nebula at 21:30-21:53, after
-  the session. Rule 9 forbids that, and rule 12 forbids dropping or swapping objects. For now, such a
-  slot takes a later round time if one works, and is otherwise left at a time that isn't round, with
-  no warning (see the end of this page). Would the guide rather have a warning, or a refusal?
+None.
 
 ## Rules that must always hold
 1. An object that's even partly behind a ridge is never recommended at that time.
@@ -71,4 +66,5 @@
 - Slots are rounded in time order, and keep their length. None starts before its old start, or
   before the new end of the one before it. Each takes the first round time at which it keeps rule 9
   and the later slots still can, at round times or not. That may be after the break, or in a later
-  window. If there's no such round time, it takes the first such minute.
+  window. If there's no such round time, it takes the first such minute. There's no warning or
+  refusal for that, and no limit on the delay.

@@ -469,3 +469,75 @@ test "the help gives --round" with scenarios {
       .has("  --round M            start slots at multiples of 5, 10 or 15 minutes, where they fit")
   })
 }
+
+fn is_refused(answer: CommandResult, words: [Str]) -> Bool {
+  answer.exit_code == 2 and answer.stdout == "" and words.all(word => answer.stderr.contains(word))
+}
+
+fn text_of(name: Str) -> Text {
+  read_file("example/{name}") else panic("the example has that file")
+}
+
+test "the moon's table saved over the sun's doesn't make noon into night" with scenarios {
+  with_example(() => {
+    write_file("example/sun.csv", text_of("moon.csv"))
+    write_catalog("Venus,planet,22:00:00,-13:00,-4.2,0.4,")
+    noon = run_command("example --date 2027-01-22 --from 12:00 --to 15:00 --guests 12")
+    expect is_refused(noon, ["sun table"])
+  })
+}
+
+fn move_sun_north(degrees: F64) {
+  lines = text_of("sun.csv").lines().map(line => {
+    (rest, cell) = line.cut_last(',')
+    dec = tonight.Declination.read(cell else "") else return "{line}\n"
+    "{rest},{dec.degrees + degrees}\n"
+  })
+
+  write_file("example/sun.csv", lines.join(""))
+}
+
+test "the sun table may be 0.8 degrees out, but not 1.2" with scenarios {
+  with_example(() => {
+    move_sun_north(0.8)
+    expect run_command(new_moon).exit_code == 0
+    move_sun_north(0.4)
+    expect is_refused(run_command(new_moon), ["sun table"])
+    expect is_refused(run_command("{new_moon} --plan 3"), ["sun table"])
+  })
+}
+
+const clock_words: [Str] = ["longitude", "time_zone", "west is negative"]
+
+test "a longitude that has lost its minus sign doesn't make morning into night" with scenarios {
+  with_example(() => {
+    change_setting("-109.2", "109.2")
+    morning = run_command("example --date 2027-01-08 --from 09:00 --to 11:00 --guests 12")
+    expect is_refused(morning, clock_words)
+  })
+}
+
+test "the clocks may be four hours from solar time, and no more" with scenarios {
+  with_example(() => {
+    longitude = each("-44.9", "-45", "-45.1", "-164.9", "-165", "-165.1")
+    change_setting("-109.2", longitude)
+    answer = run_command(new_moon)
+    expect if longitude is "-44.9" | "-165.1" {
+      is_refused(answer, clock_words)
+    } else {
+      answer.exit_code == 0
+    }
+  })
+}
+
+test "a lodge may keep UTC wherever it is, but not a distant zone's time" with scenarios {
+  with_example(() => {
+    change_setting("America/Phoenix", "UTC")
+    list = run_command("example --date 2027-01-09 --from 01:30 --to 04:30 --guests 12").stdout
+    expect list.contains("SHOWPIECE (4)\nOrion Nebula    02:22-04:30  35 mm (40x)\n")
+
+    change_setting("UTC", "Asia/Kathmandu")
+    session = "example --date 2027-01-09 --from 07:15 --to 10:15 --guests 12"
+    expect is_refused(run_command("{session} --plan 3 --round 10"), clock_words)
+  })
+}

@@ -4,7 +4,7 @@ import time
 import ./catalog { SkyObject }
 import ./light { Sky }
 import ./lodge { Guests, Lodge, Pace, Standard, Thresholds }
-import ./sphere { Location }
+import ./sphere { Equatorial, Location }
 import ./almanac { MoonRow, MoonTable, Percent, SunRow, SunTable }
 import ./angles { Declination, RightAscension }
 import ./horizon { Point }
@@ -109,4 +109,23 @@ pub fn ridge_height(ridges: [Point], azimuth: F64) -> F64 {
   right = ridges.min_by(point => clockwise(azimuth, point.azimuth)) else panic("there are ridges")
   slope = (right.altitude - left.altitude) / clockwise(left.azimuth, right.azimuth)
   left.altitude + slope * clockwise(left.azimuth, azimuth)
+}
+
+// Returns the real sun's J2000 place, with none of the library's code. It solves Kepler's equation
+// for the Earth's orbit in JPL's "Approximate Positions of the Planets".
+pub fn true_sun(at: Moment) -> Equatorial {
+  centuries = (at - moment("2000-01-01T12:00:00Z")).float_seconds() / (36_525.0 * 86_400.0)
+  eccentricity = 0.01671123 - 0.00004392 * centuries
+  perihelion = (102.93768193 + 0.32327364 * centuries).to_radians()
+  mean = (100.46457166 + 35_999.37244981 * centuries).to_radians() - perihelion
+  var eccentric = mean
+  for _ in 0..5 { eccentric = mean + eccentricity * eccentric.sin() }
+
+  across = (1.0 - eccentricity * eccentricity).sqrt() * eccentric.sin()
+  earth = perihelion + across.atan2(eccentric.cos() - eccentricity)
+  tilt = F64(23.43928).to_radians()
+  Equatorial {
+    ra: (-earth.sin() * tilt.cos()).atan2(-earth.cos()).to_degrees().floor_mod(360.0),
+    dec: (-earth.sin() * tilt.sin()).asin().to_degrees(),
+  }
 }

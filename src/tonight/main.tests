@@ -1,5 +1,8 @@
 // These tests run the real main on a simulated machine that holds the example lodge.
+import random
+import tzdata
 import server/scenarios { CommandResult, read_file, run_command, start_command, write_file }
+import ../fixtures { between, moment, true_sun }
 
 const example = embed "../../example/"
 const new_moon_list: Str = embed "../../test/new_moon.out"
@@ -539,5 +542,88 @@ test "a lodge may keep UTC wherever it is, but not a distant zone's time" with s
     change_setting("UTC", "Asia/Kathmandu")
     session = "example --date 2027-01-09 --from 07:15 --to 10:15 --guests 12"
     expect is_refused(run_command("{session} --plan 3 --round 10"), clock_words)
+  })
+}
+
+// Each row has a time, and how many degrees north and east of the real sun the table's is then.
+fn write_tables(rows: [(Moment, F64, F64)]) {
+  var sun = "time,ra,dec\n", moon = "time,ra,dec,percent_lit\n"
+  for (at, north, east) in rows {
+    real = true_sun(at)
+    ra = (real.ra + east / real.dec.to_radians().cos()).floor_mod(360.0)
+    sun.add("{at},{ra.to_fixed(4)}d,{(real.dec + north).to_fixed(4)}\n")
+    moon.add("{at},{ra.to_fixed(4)}d,0,5\n")
+  }
+
+  write_file("example/sun.csv", sun)
+  write_file("example/moon.csv", moon)
+}
+
+fn any_hour_of_the_century(edit rng: random.Rng) -> Moment {
+  moment("2000-01-01T00:00:00Z") + 1h * rng.below(36_525 * 24)
+}
+
+// Asks for a list or a running order, for the 20 minutes from `start`.
+fn run_from(edit rng: random.Rng, time_zone: Str, start: Moment) -> CommandResult {
+  clock = tzdata.load(time_zone) else panic("that's a zone")
+  times =
+    clock.format("--date %Y-%m-%d --from %H:%M", start) + clock.format(" --to %H:%M", start + 20m)
+  run_command("example {times} --guests 1{if rng.below(2) == 0 { "" } else { " --plan 2" }}")
+}
+
+test "on any date, a session is refused just if the sun is ever a degree out" with scenarios {
+  with_example(() => {
+    var rng = random.new(1)
+    write_catalog("Venus,planet,22:00:00,-13:00,-4.2,0.4,")
+    for trial in 0..300 {
+      // The calculation only has to be good to a tenth of a degree.
+      off = [0.0, 0.9, 1.1, between(edit rng, 1.1, 60.0)][rng.below(4)]
+      (start, toward) = (any_hour_of_the_century(edit rng), between(edit rng, 0.0, 6.3))
+
+      // One row is out, and is at the session's first minute, its last or any between.
+      wrong = [0, 20, rng.below(21)][rng.below(3)]
+      write_tables(List.filled_by(21, minute => {
+        size = if minute == wrong { off } else { 0.0 }
+        (start + 1m * minute, size * toward.cos(), size * toward.sin())
+      }))
+
+      answer = run_from(edit rng, "America/Phoenix", start)
+      expect (
+        trial,
+        if off > 1.0 { is_refused(answer, ["sun table"]) } else { answer.exit_code == 0 },
+      ) == (trial, true)
+    }
+  })
+}
+
+test "anywhere, a session is refused just if noon is over four hours from 12:00" with scenarios {
+  with_example(() => {
+    zones = [
+      "UTC", "Europe/London", "America/Denver", "Asia/Kathmandu", "Pacific/Kiritimati",
+      "Pacific/Pago_Pago", "Pacific/Auckland",
+    ]
+    settings = text_of("lodge.json")
+    var rng = random.new(2), refused = 0
+    write_catalog("Sirius,star,06:45:09,-16:43,-1.46,,")
+    for trial in 0..300 {
+      (time_zone, longitude) = (zones[rng.below(zones.size)], rng.below(361) - 180)
+      start = any_hour_of_the_century(edit rng)
+      write_file(
+        "example/lodge.json",
+        settings.replace("America/Phoenix", time_zone).replace("-109.2", "{longitude}"),
+      )
+      write_tables([(start - 2h, 0.0, 0.0), (start + 2h, 0.0, 0.0)])
+
+      // The mean sun crosses Greenwich at 12:00 UTC, and goes a degree west in four minutes.
+      offset = (tzdata.load(time_zone) else panic("that's a zone")).offset_at(start).seconds
+      noon = (12 * 60 - 4 * longitude + offset / 60).floor_mod(24 * 60)
+      is_wrong = time_zone != "UTC" and not (8 * 60 <= noon <= 16 * 60)
+      answer = run_from(edit rng, time_zone, start)
+      expect (trial, if is_wrong { is_refused(answer, clock_words) } else { answer.exit_code == 0 })
+        == (trial, true)
+      if is_wrong { refused += 1 }
+    }
+
+    expect 100 < refused < 200
   })
 }

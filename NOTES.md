@@ -25,6 +25,7 @@ None.
 11. A must-see is left out only if it can't fit with the earlier must-sees that were kept.
 12. Rounding never changes which objects are shown, or their order. Rules 9 to 11 hold of a rounded
     running order too.
+13. The command recommends nothing from a sun that's over a degree out of place.
 
 ## Other rules
 - Both ends of a window are sampled, so 20 minutes take 21 good samples. The group's time is rounded
@@ -48,6 +49,8 @@ None.
 - The eyepiece is the lowest power that frames the object, unless a higher one that also frames it
   gets more of the telescope's light into a 7 mm pupil. A double also has to meet Dawes's limit.
 - A session that the tables don't wholly cover is refused, and so is a file with any bad row.
+- The clocks that are compared with solar time include any daylight saving. Only the name `UTC` is
+  exempt, and not `Etc/UTC` or another zone that shows the same time.
 - A right ascension with no unit is refused, as are two altitudes for one azimuth and two rows for
   one time.
 - When the clocks change, a time that comes twice means the first, and a skipped one is refused.

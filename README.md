@@ -117,6 +117,13 @@ A `percent_lit` in fractions from 0 to 1 would make a full moon new. So a sessio
 any sampled minute, the moon is at most 1 percent lit and more than 30 degrees from the sun, whether
 it's up or not. Any other value is trusted, so you can ask what a brighter or dimmer moon would do.
 
+Some mistakes would have objects recommended in daylight, so these are refused too. **Smaller
+mistakes still pass.**
+- A session in which, at any sampled minute, the table's sun is over 1 degree from the real sun's
+  J2000 place.
+- A session at whose start the lodge's clocks are over 4 hours from mean solar time at its
+  `longitude`, whole days aside. West is negative. The `time_zone` `UTC` is exempt.
+
 | In lodge.json | Meaning |
 |-|-|
 | `darkness` | The moonless sky overhead, in magnitudes per square arcsecond, as a sky quality meter reads it. |
@@ -155,6 +162,7 @@ all that it offers. It touches no files. Each input can be parsed from text, as 
 import lodge/tonight { Horizon, Lodge, MoonTable, Night, PlanRequest, Session, SunTable }
 
 pub fn show(site: Lodge, ridges: Horizon, sun: SunTable, moon: MoonTable, session: Session, csv: Str) {
+  tonight.check_sun(site, sun, session)  // Don't skip this, or day could pass for night.
   night = Night(site, ridges, sun, moon, session)  // Fails if the tables don't fit the session.
   objects = tonight.parse_catalog(csv)
   for object in objects {
@@ -187,8 +195,13 @@ what was calculated for each: where the object, the sun and the moon are, how mu
 spans, whether the moon is up and how far from the object, how bright the sky is, and how bright a
 sky the object can stand. Those calculations are only tested.
 
-**The proofs also trust the guide's files.** With a wrong longitude or sun table, objects can be
-recommended in daylight. With rows missing from the outline, they can be recommended behind a ridge.
+**The proofs also trust the guide's files,** apart from the mistakes that are refused. With a wrong
+latitude, or a longitude that passes the check, objects can still be recommended in daylight. With
+rows missing from the outline, they can be recommended behind a ridge.
+
+It's proved that the command rates nothing until `tonight.check_sun` has passed the same lodge, sun
+table and session, and that the table's sun is then within a degree of the calculated one at every
+sampled minute. Another program has to make that call itself.
 
 These are proved of every assessment that `tonight.assess` returns:
 - Throughout a window, the object's lower edge clears the outline by `ridge_clearance`, across its
@@ -235,6 +248,8 @@ must-see, can be left out while there's room at a time when it's only worthwhile
 
 These are only tested:
 - Positions, against Meeus's worked examples, and the model of light, against published figures.
+- That the calculated sun is the real one, that a sun within a degree of it is accepted, and that the
+  clocks are refused just when they're over 4 hours from solar time.
 - That the sun and the moon are in the right place between two rows, and lit by the right amount.
 - That a session is refused if the tables don't cover it or the moon is too dim for its place, and
   is otherwise accepted.

@@ -11,6 +11,7 @@ import ./src/almanac
 import ./src/angles
 import ./src/catalog
 import ./src/conditions
+import ./src/daylight
 import ./src/horizon
 import ./src/light
 import ./src/local_time
@@ -25,6 +26,12 @@ import ./src/runs
 import ./src/sheets
 import ./src/sieve
 import ./src/sphere
+
+// Fails if the sun table is over a degree out, or the longitude doesn't suit the time zone. Call
+// this before making a Night, which trusts both, and could otherwise recommend objects in daylight.
+pub fn check_sun(site: Lodge, sun: SunTable, evening: Session) fails BadTable | BadTime {
+  daylight.check(site, sun, evening)
+}
 
 // Returns the object's rating, eyepiece, windows and limit.
 pub fn assess(evening: Night, object: SkyObject) -> Assessment { rating.assess(evening, object) }

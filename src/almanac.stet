@@ -13,7 +13,11 @@ pub table Body | longest_gap_days: Int {
   moon         | 2
 }
 
-pub type BadTable = repeated_time(Moment) | not_covered(Body, Moment) | moon_too_dim(Moment)
+pub type BadTable =
+  | repeated_time(Moment)
+  | not_covered(Body, Moment)
+  | moon_too_dim(Moment)
+  | sun_out_of_place(Moment)
 
 BadTable is Shown {
   fn text(self) -> Text {
@@ -23,6 +27,8 @@ BadTable is Shown {
         + "it needs a row on each side, at most {body.longest_gap_days} days apart"
       :moon_too_dim(time) => "the moon table has the moon at most 1 percent lit at {time}, "
         + "over 30 degrees from the sun; percent_lit runs from 0 to 100, not 0 to 1"
+      :sun_out_of_place(time) => "the sun table is over 1 degree from the real sun at {time}; "
+        + "it has to give the sun's J2000 place"
     }
   }
 }
@@ -65,6 +71,8 @@ pub fn parse_sun(text: Str) -> SunTable { SunTable.new(sheets.read_rows<SunRow>(
 
 // Reads CSV with the columns time, ra, dec and percent_lit.
 pub fn parse_moon(text: Str) -> MoonTable { MoonTable.new(sheets.read_rows<MoonRow>(text)) }
+
+internal fn SunTable.position(self, at: Moment) -> Equatorial { row_at(@rows, :sun, at).position }
 
 internal fn SunTable.altitude(self, location: Location, at: Moment) -> F64 {
   row_at(@rows, :sun, at).direction(location).altitude

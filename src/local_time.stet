@@ -6,7 +6,11 @@ import ./lodge { Guests, Lodge }
 import ./night { Session }
 import ./request { Break }
 
-pub type BadTime = unknown_zone(Text) | skipped(LocalTime) | past_calendar
+pub type BadTime =
+  | unknown_zone(Text)
+  | skipped(LocalTime)
+  | past_calendar
+  | far_from_solar_time(time_zone: Text, longitude: F64)
 
 BadTime is Shown {
   fn text(self) -> Text {
@@ -14,6 +18,8 @@ BadTime is Shown {
       :unknown_zone(name) => "the lodge's time_zone, {name}, isn't a name such as America/Phoenix"
       :skipped(local) => "the lodge's clocks skip {local}"
       :past_calendar => "the session ends after the year 9999"
+      :far_from_solar_time(name, longitude) => "the lodge's time_zone, {name}, is over 4 hours "
+        + "from solar time at its longitude, {longitude}; west is negative"
     }
   }
 }

@@ -1,5 +1,5 @@
 // Positions on the sky, and where they appear from a place on Earth. All angles are in degrees.
-// The formulas are from Meeus, Astronomical Algorithms, chapters 12, 13 and 21.
+// The formulas are from Meeus, Astronomical Algorithms, chapters 12, 13, 21 and 25.
 
 // An angle around a circle, such as an azimuth or a right ascension.
 pub type Bearing = F64 where 0.0 <= it <= 360.0, "must be 0 to 360 degrees"
@@ -56,6 +56,24 @@ pub fn Equatorial.precessed_to(self, at: Moment) -> Equatorial {
   theta = (2004.3109 - 0.42665 * centuries) * centuries / 3600.0
   moved = Equatorial { ra: @ra + zeta, dec: @dec }.vector().tilted(theta)
   Equatorial { ra: (moved.bearing() + z).floor_mod(360.0), dec: moved.elevation() }
+}
+
+// Returns the sun's J2000 place, to about a hundredth of a degree in this century.
+pub fn real_sun(at: Moment) -> Equatorial {
+  centuries = days_since_j2000(at) / 36_525.0
+  anomaly = 357.52911 + 35_999.05029 * centuries
+
+  // Meeus's mean longitude gains another 1.397 degrees a century, which is precession.
+  mean_longitude = 280.46646 + 35_999.37283 * centuries
+  longitude = mean_longitude + 1.914602 * sin(anomaly) + 0.019993 * sin(2.0 * anomaly)
+  obliquity = 23.43929
+  place = Vector {
+    x: cos(longitude),
+    y: cos(obliquity) * sin(longitude),
+    z: sin(obliquity) * sin(longitude),
+  }
+
+  Equatorial { ra: place.bearing(), dec: place.elevation() }
 }
 
 // Returns the position that's this share of the way to a nearby one.

@@ -49,3 +49,15 @@ test "a disc spans more azimuth the higher it is" {
   )
   expect Horizontal { altitude, azimuth: 0.0 }.half_width(radius).is_near(expected, 0.0001)
 }
+
+test "the sun's J2000 place matches Meeus's example 26.b" {
+  published = Equatorial { ra: 198.47359, dec: -7.82251 }
+  expect real_sun(moment("1992-10-13T00:00:00Z")).angle_to(published) < 0.01
+}
+
+test "all through this century, it's where the Earth's orbit puts it" {
+  for day in 0..37_000 by 11 {
+    at = moment("2000-01-01T00:00:00Z") + 24h * day
+    expect real_sun(at).angle_to(fixtures.true_sun(at)) < 0.02
+  }
+}

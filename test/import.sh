@@ -40,3 +40,9 @@ grep -qx 'Orion Nebula: showpiece from 2027-01-09T02:22:00.000Z to 2027-01-09T04
 test "$(grep -c ' from ' list)" = 8
 grep -qx 'Show Sirius at 2027-01-09T02:51:00.000Z' list
 test "$(grep -c '^Show ' list)" = 3
+
+# The sample checks the longitude before it shows anything.
+sed 's/-109.2/109.2/' "$library/example/lodge.json" > example/lodge.json
+if stet run src/main.stet > list 2> err; then exit 1; fi
+test ! -s list
+grep -q 'west is negative' err

@@ -9,6 +9,13 @@ import system
 import time { Date, TimeOfDay }
 import tonight { Guests, Night, PlanRequest, PlanSize, RoundMinutes }
 
+// Nothing is recommended from a sun table or a longitude that hasn't passed the check.
+claim before Night.new(site, _, sun, _, session) {
+  any tonight.check_sun(checked_site, checked_sun, checked_session) returned _ {
+    identical(checked_site, site) and identical(checked_sun, sun) and checked_session == session
+  }
+}
+
 // Rates sky objects for an evening session. FOLDER holds lodge.json, catalog.csv, horizon.csv,
 // sun.csv and moon.csv.
 data Options {
@@ -84,6 +91,7 @@ fn list_for(options: Options) -> Text {
 
   clock = tonight.clock_of(site)
   session = tonight.session(clock, options.date, options.from, options.to, options.guests)
+  tonight.check_sun(site, sun, session)
   night = Night(site, ridges, sun, moon, session)
   max_objects = options.plan else return tonight.write_list(night, objects, clock)
 

@@ -396,9 +396,10 @@ test "rounding carries on past midnight" with scenarios {
 test "round times are the lodge's own, even 45 minutes off UTC's" with scenarios {
   with_example(() => {
     change_setting("America/Phoenix", "Asia/Kathmandu")
-    session = "example --date 2027-01-09 --from 07:15 --to 10:15 --guests 12"
+    change_setting("-109.2", "85.3")
+    session = "example --date 2027-01-08 --from 18:15 --to 21:15 --guests 12"
     expect planned("--plan 3 --round 10", session)[1..]
-      == ["07:20-07:43 Almach", "07:50-08:13 Double Cluster", "08:20-08:43 Orion Nebula"]
+      == ["18:20-18:43 Almach", "18:50-19:13 Double Cluster", "19:20-19:43 Orion Nebula"]
   })
 }
 

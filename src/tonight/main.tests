@@ -628,3 +628,28 @@ test "anywhere, a session is refused just if noon is over four hours from 12:00"
     expect 100 < refused < 200
   })
 }
+
+fn write_outline(rows: Str) {
+  write_file("example/horizon.csv", "azimuth,altitude\n{rows}\n")
+}
+
+test "an outline that stops at azimuth 205 doesn't open up the west wall" with scenarios {
+  with_example(() => {
+    write_file("example/horizon.csv", text_of("horizon.csv").cut_text("250,22").0)
+    expect is_refused(run_command(new_moon), ["horizon.csv", "azimuths 205 and 0 "])
+  })
+}
+
+test "an outline's points may be 90 degrees apart, or further if they're level" with scenarios {
+  with_example(() => {
+    for rows in ["0,5\n90,10\n180,5\n270,10", "0,5\n90,10\n180,5", "0,0"] {
+      write_outline(rows)
+      expect run_command(new_moon).exit_code == 0
+    }
+
+    write_outline("0,5\n90.1,10\n180,5\n270,10")
+    expect is_refused(run_command(new_moon), ["azimuths 0 and 90.1 "])
+    write_outline("0,-3\n180,5\n240,5\n300,5")
+    expect is_refused(run_command(new_moon), ["azimuths 0 and 180 "])
+  })
+}

@@ -20,6 +20,13 @@ pub type Horizon { corners: List<Corner>, internal readonly lowest_altitude: Ele
   claim every corner in @corners { @lowest_altitude <= corner.altitude }
   claim any corner in @corners { @lowest_altitude == corner.altitude }
 
+  // No slope is guessed across more than a quarter of the skyline. The first stretch is left out
+  // only because it repeats the last.
+  claim every i in 2..@corners.size {
+    @corners[i].altitude == @corners[i - 1].altitude
+      or @corners[i].azimuth - @corners[i - 1].azimuth <= 90.000001
+  }
+
 type Unwound = F64 where -360.0 <= it <= 720.0
 data Corner { azimuth: Unwound, altitude: Elevation }
 

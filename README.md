@@ -117,12 +117,14 @@ A `percent_lit` in fractions from 0 to 1 would make a full moon new. So a sessio
 any sampled minute, the moon is at most 1 percent lit and more than 30 degrees from the sun, whether
 it's up or not. Any other value is trusted, so you can ask what a brighter or dimmer moon would do.
 
-Some mistakes would have objects recommended in daylight, so these are refused too. **Smaller
-mistakes still pass.**
+Some mistakes would have objects recommended in daylight or behind a ridge, so these are refused
+too. **Smaller mistakes still pass.**
 - A session in which, at any sampled minute, the table's sun is over 1 degree from the real sun's
   J2000 place.
 - A session at whose start the lodge's clocks are over 4 hours from mean solar time at its
   `longitude`, whole days aside. West is negative. The `time_zone` `UTC` is exempt.
+- An outline in which two neighboring points, counting across north, are over 90 degrees apart and
+  differ in altitude. A single point is a level skyline.
 
 | In lodge.json | Meaning |
 |-|-|
@@ -197,7 +199,7 @@ sky the object can stand. Those calculations are only tested.
 
 **The proofs also trust the guide's files,** apart from the mistakes that are refused. With a wrong
 latitude, or a longitude that passes the check, objects can still be recommended in daylight. With
-rows missing from the outline, they can be recommended behind a ridge.
+rows missing from a shorter or level gap in the outline, they can be recommended behind a ridge.
 
 It's proved that the command rates nothing until `tonight.check_sun` has passed the same lodge, sun
 table and session, and that the table's sun is then within a degree of the calculated one at every
@@ -209,7 +211,8 @@ These are proved of every assessment that `tonight.assess` returns:
   that's up.
 - Throughout a window, the sun's center is at least a degree below a level horizon, and at least a
   degree below every part of the outline.
-- None of the guide's points is dropped from the outline, or moved.
+- None of the guide's points is dropped from the outline, or moved. No slope between two of them is
+  wider than 90 degrees. That no other gap is refused is only tested.
 - Throughout a window, the object meets each of the guide's thresholds for its rating, through the
   eyepiece that's named. src/rules.stet says what each threshold means.
 - That eyepiece is one of the lodge's. Of those that frame the object, it wastes the least light,

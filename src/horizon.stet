@@ -30,7 +30,7 @@ pub type Horizon { corners: List<Corner>, internal readonly lowest_altitude: Ele
 type Unwound = F64 where -360.0 <= it <= 720.0
 data Corner { azimuth: Unwound, altitude: Elevation }
 
-pub type BadOutline = no_points | two_heights(azimuth: F64)
+pub type BadOutline = no_points | two_heights(azimuth: F64) | wide_gap(from: F64, to: F64)
 
 BadOutline is Shown {
   fn text(self) -> Text {
@@ -38,9 +38,14 @@ BadOutline is Shown {
       :no_points => "the outline has no points; for a flat horizon, give the row 0,0"
       :two_heights(azimuth) => "azimuth {azimuth} has two altitudes; "
         + "for a cliff, give its foot and its top slightly different azimuths"
+      :wide_gap(from, to) => "azimuths {from} and {to} are over 90 degrees apart and differ in "
+        + "altitude; the outline needs a point between them"
     }
   }
 }
+
+// The little extra is for rounding, which puts 38.3 and 128.3 just over 90 degrees apart.
+const widest_slope = 90.0 + 1e-9
 
 // Takes the points in any order.
 pub fn Horizon.new(points: [Point]) -> Horizon fails BadOutline {
@@ -71,6 +76,16 @@ pub fn Horizon.new(points: [Point]) -> Horizon fails BadOutline {
   prove first.azimuth + 360.0 >= 360.0 and last.azimuth - 360.0 < 0.0
   corners.insert(0, Corner { ..last, azimuth: last.azimuth - 360.0 })
   corners.push(Corner { ..first, azimuth: first.azimuth + 360.0 })
+
+  // Rows may have been lost from so wide a gap, and a straight line would open up their ridge.
+  for i in 2..corners.size {
+    (left, right) = (corners[i - 1], corners[i])
+    if left.altitude != right.altitude and right.azimuth - left.azimuth > widest_slope {
+      to = if i == corners.size - 1 { first.azimuth } else { right.azimuth }
+      fail BadOutline.wide_gap(left.azimuth, to)
+    }
+  }
+
   lowest = corners.min_by(corner => corner.altitude) else panic("there are corners")
   Horizon { corners, lowest_altitude: lowest.altitude }
 }

@@ -161,10 +161,15 @@ test "a planet is shown just while the sun is low enough, and a degree below the
   var rng = random.new(1), kept_by_outline = 0
   for _ in 0..300 {
     var ridges = "", lowest = 90.0
-    for _ in 0..=rng.below(6) {
+    for point in 0..=rng.below(6) {
       (azimuth, altitude) = (between(edit rng, 0.0, 360.0), between(edit rng, -9.0, 12.0))
       ridges.add("{azimuth},{altitude}\n")
       lowest = min(lowest, altitude)
+
+      // A slope can't be wider than 90 degrees.
+      if point == 0 {
+        for quarter in [0, 90, 180, 270] { ridges.add("{quarter},{altitude}\n") }
+      }
     }
 
     (max_sun_altitude, is_dusk) = (between(edit rng, -6.0, -1.0), rng.below(2) == 0)

@@ -22,7 +22,7 @@ test "one more guest can cost a rating" {
 }
 
 test "an eastern ridge delays a window, and a western one ends it" {
-  valley = Scene { ridges: "90,40\n270,50" }
+  valley = Scene { ridges: "0,45\n90,40\n180,45\n270,50" }
   expect assess_star(31.0, valley).summary() == "showpiece 40-120"
   expect assess_star(119.0, valley).summary() == "showpiece 0-39"
 }

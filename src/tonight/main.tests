@@ -118,7 +118,7 @@ test "on a summit, Venus waits until the sun is a degree below all of the skylin
     change_setting(`"max_sun_altitude": -8`, `"max_sun_altitude": -1`)
     write_catalog("Venus,planet,22:00:00,-13:00,-4.2,0.4,")
     dusk = "example --date 2027-01-08 --from 17:00 --to 19:00 --guests 12"
-    for outline in ["0,-3", "0,-3\n180,5\n240,5\n300,5"] {
+    for outline in ["0,-3", "0,-3\n90,1\n180,5\n240,5\n300,5"] {
       write_file("example/horizon.csv", "azimuth,altitude\n{outline}\n")
       expect run_command(dusk).stdout.contains(
         "why each isn't a showpiece\nVenus  17:46-19:00  14 mm (100x)  "

@@ -653,3 +653,32 @@ test "an outline's points may be 90 degrees apart, or further if they're level" 
     expect is_refused(run_command(new_moon), ["azimuths 0 and 180 "])
   })
 }
+
+test "two ditto marks in the outline's notes don't swallow the west wall" with scenarios {
+  with_example(() => {
+    rows = text_of("horizon.csv").replace("250,22,", `250,22,"`).replace("the west wall", `"`)
+    write_file("example/horizon.csv", rows)
+    expect is_refused(run_command(new_moon), ["horizon.csv", "line 10"])
+  })
+}
+
+test "nor do they swallow a row of the catalog or of a table" with scenarios {
+  with_example(() => {
+    name = each("catalog.csv", "sun.csv", "moon.csv")
+    var rows = ""
+    for i, line in text_of(name).lines() {
+      rows.add("{line},{if i is 1 | 2 { `"` } else { "x" }}\n")
+    }
+
+    write_file("example/{name}", rows)
+    expect is_refused(run_command(new_moon), [name, "line 2"])
+  })
+}
+
+test "a quoted note on one line is accepted" with scenarios {
+  with_example(() => {
+    rows = text_of("horizon.csv").replace("250,22,", `250,22,"the 6"" pipe, west"`)
+    write_file("example/horizon.csv", rows)
+    expect run_command(new_moon) == CommandResult { stdout: new_moon_list }
+  })
+}

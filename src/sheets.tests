@@ -27,3 +27,23 @@ test "a column that's needed can't be there twice" {
     kind: :duplicate_column,
   }
 }
+
+const notes: [Str] = ["", "wall", `"`, `"`, `"the 6"" pipe, west"`, `"opens`, `closes"`]
+
+test "whatever is typed in the notes, a sheet that's accepted has a row for each line" (
+  lines: List<(u8, u8)>,
+  heading: u8,
+  ending: u8,
+) {
+  (end, is_note_first) = (["\n", "\r\n", "\r"][ending % 3], ending % 2 == 0)
+  typed = [("a,b", heading)] + lines.first_items(6).map(((a, note)) => ("{a},0", note))
+  text = typed
+    .map(((cells, choice)) => {
+      note = notes[Int(choice) % notes.size]
+      if is_note_first { "{note},{cells}" } else { "{cells},{note}" }
+    })
+    .join(end)
+
+  rows = read_rows<Pair>(text) catch _ { return }
+  expect rows == lines.first_items(6).map(((a, _)) => Pair { a, b: 0 })
+}

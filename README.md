@@ -125,6 +125,8 @@ too. **Smaller mistakes still pass.**
   `longitude`, whole days aside. West is negative. The `time_zone` `UTC` is exempt.
 - An outline in which two neighboring points, counting across north, are over 90 degrees apart and
   differ in altitude. A single point is a level skyline.
+- Any CSV file with a cell that spans lines, even a heading or a cell that's otherwise ignored. Two
+  ditto marks (`"`) make such a cell of the rows between them.
 
 | In lodge.json | Meaning |
 |-|-|

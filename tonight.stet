@@ -76,22 +76,22 @@ pub fn break_in(clock: Zone, evening: Session, from: TimeOfDay, to: TimeOfDay) -
 pub fn parse_lodge(text: Str) -> Lodge fails json.Error { lodge.parse(text) }
 
 pub fn parse_catalog(text: Str) -> List<SkyObject>
-    fails MissingColumn | csv.ParseError | csv.RecordError {
+    fails MissingColumn | SplitCell | csv.ParseError | csv.RecordError {
   catalog.parse(text)
 }
 
 pub fn parse_horizon(text: Str) -> Horizon
-    fails BadOutline | MissingColumn | csv.ParseError | csv.RecordError {
+    fails BadOutline | MissingColumn | SplitCell | csv.ParseError | csv.RecordError {
   horizon.parse(text)
 }
 
 pub fn parse_sun(text: Str) -> SunTable
-    fails BadTable | MissingColumn | csv.ParseError | csv.RecordError {
+    fails BadTable | MissingColumn | SplitCell | csv.ParseError | csv.RecordError {
   almanac.parse_sun(text)
 }
 
 pub fn parse_moon(text: Str) -> MoonTable
-    fails BadTable | MissingColumn | csv.ParseError | csv.RecordError {
+    fails BadTable | MissingColumn | SplitCell | csv.ParseError | csv.RecordError {
   almanac.parse_moon(text)
 }
 
@@ -141,6 +141,7 @@ pub type LeftOut = plan.LeftOut
 
 // Why an input is refused.
 pub type MissingColumn = sheets.MissingColumn
+pub type SplitCell = sheets.SplitCell
 pub type BadOutline = horizon.BadOutline
 pub type BadTable = almanac.BadTable
 pub type Body = almanac.Body

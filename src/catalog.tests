@@ -19,12 +19,12 @@ test "a row that can't be judged is refused, with its line" {
     "M1,nebula,05:34,22:01,,6,4",
     "M1,nebula,05:34,22:01,99.9,6,4",
     "M1,nebula,5.57,22:01,8.4,6,4",
-    "M1,nebula,\"5.57\n\",22:01,8.4,6,4",
     "M1,crab,05:34,22:01,8.4,6,4",
     " ,nebula,05:34,22:01,8.4,6,4",
     "Sirius,star,06:45,-16:43,-1.46,1,",
   )
   expect parse(header + row) fails csv.RecordError { line: 2, .. }
+  expect parse(header + "M1,nebula,\"5.57\n\",22:01,8.4,6,4") fails sheets.SplitCell { line: 2 }
 }
 
 test "a catalog may have no objects, but it needs its headings" {

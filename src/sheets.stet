@@ -7,8 +7,18 @@ MissingColumn is Shown {
   fn text(self) -> Text { "the first line has no column named {@name}" }
 }
 
+pub data SplitCell { line: Size }  // The line on which the cell's row starts.
+
+SplitCell is Shown {
+  fn text(self) -> Text {
+    "a cell spans lines, in the row that starts on line {@line}; "
+      + "look for a stray quote or ditto mark"
+  }
+}
+
 // Columns are found by their headings, in any order and case. Other columns are ignored.
 pub fn read_rows<Row: csv.Csv + Owned>(text: Str) -> List<Row> {
+  refuse_split_cells(text)
   needed = csv.column_names<Row>()
   sheet = number_extra_headings(text, needed)
   var reader = csv.named_reader(sheet, ','), rows = List<Row>()
@@ -25,6 +35,16 @@ pub fn read_rows<Row: csv.Csv + Owned>(text: Str) -> List<Row> {
   }
 
   rows
+}
+
+// Two stray quotes make one cell of all the rows between them, even in a column that's ignored.
+fn refuse_split_cells(text: Str) {
+  var reader = csv.reader(text, ',')
+  while reader.next() {
+    if reader.row.any(cell => cell.has('\n') or cell.has('\r')) {
+      fail SplitCell { line: reader.line }
+    }
+  }
 }
 
 fn column_name(heading: Str) -> Text { heading.trim().lower_ascii() }

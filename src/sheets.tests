@@ -1,7 +1,7 @@
 data Pair { a: Int, b: Int }
 Pair is csv.Csv
 
-const extra_headings: [Str] = ["note", " Note", "", "0", "0 note", `"x,""y"""`, "\"two\nlines\""]
+const extra_headings: [Str] = ["note", " Note", "", "0", "0 note", `"x,""y"""`]
 
 test "extra columns change neither the rows nor the line that a mistake is on" (
   extras: List<(u8, u8)>,
@@ -26,6 +26,17 @@ test "a column that's needed can't be there twice" {
     line: 1,
     kind: :duplicate_column,
   }
+}
+
+test "a cell that spans lines is refused by the line that its row starts on" {
+  (text, expected) = each(
+    ("a,b,\"two\nlines\"\n1,2,3", 1),
+    ("\u{feff}\r\na,b\r\n\r\n1,2\r\n3,\"4\r\n\"\r\n5,\"6\r\n\"", 5),
+    ("a,b\n\"\n\",\n1,2", 2),
+    ("a,b,note\n1,2,\"\r3,4,\"", 2),
+    ("a,b,note\n1,2,\"\n3,4,\",too many", 2),
+  )
+  expect read_rows<Pair>(text) fails SplitCell { line } and line == expected
 }
 
 const notes: [Str] = ["", "wall", `"`, `"`, `"the 6"" pipe, west"`, `"opens`, `closes"`]

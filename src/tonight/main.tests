@@ -263,7 +263,7 @@ test "a large group has no room for its third must-see" with scenarios {
       19:51-20:56  Sirius       worthwhile  35 mm (40x)
 
       MUST-SEES LEFT OUT (1)
-      Orion Nebula  no room in 19:22-21:30
+      Orion Nebula  no room in 18:35-21:30
 
       """
   })
@@ -680,5 +680,51 @@ test "a quoted note on one line is accepted" with scenarios {
     rows = text_of("horizon.csv").replace("250,22,", `250,22,"the 6"" pipe, west"`)
     write_file("example/horizon.csv", rows)
     expect run_command(new_moon) == CommandResult { stdout: new_moon_list }
+  })
+}
+
+// Returns each line below the heading, with single spaces between its columns.
+fn order_for(options: Str, session: Str = new_moon) -> List<Text> {
+  answer = run_command("{session} {options}")
+  expect answer.exit_code == 0 and answer.stderr == ""
+  answer.stdout.lines()[4..].map(line => line.words().list().join(" "))
+}
+
+test "a must-see with no room as a showpiece is shown while it's worthwhile" with scenarios {
+  with_example(() => {
+    crab = `--plan 1 --must "Crab Nebula"`
+    expect order_for(crab) == ["20:29-20:52 Crab Nebula showpiece 35 mm (40x)"]
+    expect order_for("{crab} --break 20:50-21:10")
+      == ["18:30-18:53 Crab Nebula worthwhile 35 mm (40x)", "20:50-21:10 break"]
+    expect order_for("{crab} --break 20:50-21:10 --round 15", new_moon.replace("18:30", "18:37"))
+      == ["18:45-19:08 Crab Nebula worthwhile 35 mm (40x)", "20:50-21:10 break"]
+    expect order_for("{crab} --break 18:40-21:10")
+      == ["18:40-21:10 break", "", "MUST-SEES LEFT OUT (1)", "Crab Nebula no room in 18:30-21:30"]
+  })
+}
+
+test "it then has the eyepiece that the worthwhile thresholds give it" with scenarios {
+  with_example(() => {
+    write_outline("0,0")
+    late = "example --date 2027-01-08 --from 23:00 --to 02:00 --guests 12"
+    expect order_for("--plan 1 --must Almach", late)
+      == ["23:00-23:23 Almach showpiece 14 mm (100x)"]
+    expect order_for("--plan 1 --must Almach --break 23:00-00:30", late)
+      == ["23:00-00:30 break", "00:30-00:53 Almach worthwhile 35 mm (40x)"]
+  })
+}
+
+test "of two must-sees that clash as showpieces, it's the later that's lowered" with scenarios {
+  with_example(() => {
+    expect order_for(`--plan 2 --must "Orion Nebula" --must "Crab Nebula" --break 19:30-21:00`) == [
+      "18:30-18:53 Crab Nebula worthwhile 35 mm (40x)",
+      "19:30-21:00 break",
+      "21:00-21:23 Orion Nebula showpiece 35 mm (40x)",
+    ]
+    expect order_for(`--plan 2 --must "Crab Nebula" --must "Orion Nebula" --break 19:30-21:00`) == [
+      "18:35-18:58 Orion Nebula worthwhile 35 mm (40x)",
+      "19:30-21:00 break",
+      "21:00-21:23 Crab Nebula showpiece 35 mm (40x)",
+    ]
   })
 }

@@ -2,19 +2,35 @@
 // object's assessment and track as given, and shares no other code with the planner.
 import random
 import ./catalog { SkyObject }
-import ./fixtures { Scene, between, listed, risen_by }
+import ./fixtures { Scene, between, equator_lodge, listed, risen_by }
 import ./night { Night }
 import ./plan { Plan, Slot }
 import ./rating { Assessment }
 import ./request { Break, PlanRequest }
 import ./runs { Run }
+import ./lodge
+import ./optics
 
 data Evening {
   night: Night,
   objects: List<SkyObject>,  // Each is named for its row.
   assessments: List<Assessment>,
   wanted: PlanRequest,
+  lenient: Night,  // The same night, if a showpiece only had to be worthwhile.
 }
+
+fn lodge_with(showpiece: lodge.Standard) -> lodge.Lodge {
+  lodge.Lodge {
+    ..equator_lodge,
+    thresholds: lodge.Thresholds { ..equator_lodge.thresholds, showpiece },
+  }
+}
+
+// A planet needs a higher power to be a showpiece here.
+const strict_lodge = lodge_with(lodge.Standard {
+  ..equator_lodge.thresholds.showpiece,
+  framing: optics.Framing { ..fixtures.framing, min_apparent_size_arcmin: 100.0 },
+})
 
 // Towers break up the windows, so that objects compete for the same minutes.
 fn draw(seed: Int) -> Evening {
@@ -25,7 +41,8 @@ fn draw(seed: Int) -> Evening {
   }
 
   minutes = 30 + rng.below(100)
-  night = Scene { ridges, minutes, guests: u16(1 + rng.below(12)) }.night()
+  scene = Scene { lodge: strict_lodge, ridges, minutes, guests: u16(1 + rng.below(12)) }
+  night = scene.night()
   objects = List.filled_by(6 + rng.below(10), row => {
     (kind, size) = [("star", ""), ("cluster", "10"), ("planet", "1")][rng.below(3)]
     (ra, dec) = (risen_by(between(edit rng, 0.0, 160.0)), rng.below(100) - 50)
@@ -49,7 +66,8 @@ fn draw(seed: Int) -> Evening {
   }
 
   assessments = objects.map(object => rating.assess(night, object))
-  Evening { night, objects, assessments, wanted }
+  lenient = Scene { ..scene, lodge: lodge_with(strict_lodge.thresholds.worthwhile) }.night()
+  Evening { night, objects, assessments, wanted, lenient }
 }
 
 fn Evening.allows(self, row: Int, start: Int) -> Bool {
@@ -78,9 +96,17 @@ fn Evening.start_as_first(self, row: Int, rows: [Int], from: Int) -> Int? {
   none
 }
 
-fn Evening.choose(self) -> List<Int> {
+// A must-see that's lowered has its assessment replaced.
+fn Evening.choose(edit self) -> List<Int> {
   var chosen = List<Int>()
   for row in @wanted.must_see.filter_map(name => name.to_int()) {
+    if @assessments[row].rating == :showpiece and not @fit(chosen + [row], 0) {
+      @assessments[row] = Assessment {
+        ..rating.assess(@lenient, @objects[row]),
+        rating: :worthwhile,
+      }
+    }
+
     if @fit(chosen + [row], 0) { chosen.push(row) }
   }
 
@@ -120,17 +146,26 @@ fn Evening.slots(self, rows: [Int], from: Int) -> List<(Int, Int, Int)> {
   [(first, start, end)] + @slots(rows.filter(row => row != first), end)
 }
 
+fn is_lowered(assessment: Assessment) -> Bool {
+  assessment.rating == :worthwhile and assessment.limit is none
+}
+
 test "a plan is the one that trying every order gives" {
   set_time_limit(120s)
-  var full = 0, crowded_out = 0, in_later_window = 0
+  var full = 0, crowded_out = 0, in_later_window = 0, lowered = 0, lowered_in_vain = 0
   for seed in 0..2_000 {
-    evening = draw(seed)
-    (made, chosen) = (plan.make(evening.night, evening.objects, evening.wanted), evening.choose())
+    var evening = draw(seed)
+    made = plan.make(evening.night, evening.objects, evening.wanted)
+    chosen = evening.choose()
     slots = made.slots.map(slot => (Int(slot.row), Int(slot.time.first), Int(slot.time.last)))
     expect (seed, slots) == (seed, evening.slots(chosen, 0))
     expect made.left_out.map(missed => "{missed.row}")
       == evening.wanted.must_see.filter(name => not chosen.any(row => "{row}" == name))
+    expect made.slots.all(slot => slot.assessment == evening.assessments[slot.row])
+    expect made.left_out.all(missed => missed.assessment == evening.assessments[missed.row])
 
+    lowered += made.slots.count(slot => is_lowered(slot.assessment))
+    lowered_in_vain += made.left_out.count(missed => is_lowered(missed.assessment))
     if slots.size == evening.wanted.max_objects { full += 1 }
     crowded_out += made.left_out.count(missed => evening.fit([missed.row], 0))
     in_later_window += made.slots.count(slot => slot.time.first > slot.assessment.windows[0].last)
@@ -138,6 +173,7 @@ test "a plan is the one that trying every order gives" {
 
   // The evenings have to keep reaching the hard cases.
   expect 400 < full < 1_600 and crowded_out > 50 and in_later_window > 50
+  expect lowered > 25 and lowered_in_vain > 25
 }
 
 // Returns whether these slots could go in this order, with none earlier than it is now.
@@ -174,8 +210,10 @@ test "slots take their next round times if those all work, and nothing else in a
   set_time_limit(120s)
   var plainly_moved = 0, moved_further = 0, not_all_round = 0
   for seed in 0..2_000 {
-    (evening, step) = (draw(seed), [5, 10, 15][seed % 3])
+    var evening = draw(seed)
+    step = [5, 10, 15][seed % 3]
     before = plan.make(evening.night, evening.objects, evening.wanted)
+    for slot in before.slots { evening.assessments[slot.row] = slot.assessment }
     next = next_round_times(before.slots, 0, step)
     all_work =
       List.filled_by(next.size, i => i).all(i => evening.allows(before.slots[i].row, next[i]))

@@ -9,7 +9,7 @@ None.
 3. A reported window is long enough for the whole group.
 4. Between any two moon tables that are accepted, the brighter moon never improves a rating. A
    brighter moon is one that's more fully lit, in the same place.
-5. An object that has a good enough window is never left off the list, or rated lower than it earned.
+5. An object that has a good enough window is never left off the list, or listed lower than it earned.
    Each such window is reported once, at its full length.
 6. The limiting condition is one that really holds the object back. The moon is never blamed for an
    object that would miss the list anyway.
@@ -19,10 +19,12 @@ None.
    rating that was missed. An "also" names a condition that really fails in it.
 9. Every slot of a running order lies within a window of its object, has time for the whole group,
    and overlaps neither another slot nor the break. No object comes twice, and no skip or omitted
-   object comes at all.
+   object comes at all. At every sampled minute of a slot, its object meets all the conditions of
+   the rating on its line, through the eyepiece named there.
 10. Unless a running order has as many objects as were asked for, no other that isn't omitted would
     fit with them, however they were rearranged.
-11. A must-see is left out only if it can't fit with the earlier must-sees that were kept.
+11. A must-see is left out only if, even as worthwhile, it can't fit with the earlier must-sees as
+    they were kept.
 12. Rounding never changes which objects are shown, or their order. Rules 9 to 11 hold of a rounded
     running order too.
 13. The command recommends nothing from a sun that's over a degree out of place.
@@ -61,7 +63,8 @@ None.
 - A break keeps its exact times, even between two sampled minutes. Its line is printed even if no
   slot comes after it, or there are no slots at all.
 - A must-see that's left out takes none of the N places, and doesn't count toward its kind. Its
-  "no room in" gives its windows as the list does, with nothing cut out for the break.
+  "no room in" gives its whole worthwhile windows, with nothing cut out for the break.
+- A must-see that's lowered stays worthwhile, even if part of its slot is good enough for a showpiece.
 - An object's highest minute is taken over the whole session, even outside its windows or in the
   break. If several minutes are equally high, it's the first.
 - A round time is one when the lodge's clocks show a multiple of M minutes past the hour, and no

@@ -76,8 +76,11 @@ exits with 0 even if nothing fits. A repeated `--plan` or `--round` takes its la
 
 Each object gets one slot, which starts at a sampled minute and lies within one of its windows.
 Objects *fit* if, in some order, each can have a slot with no overlap.
-1. Each must-see is kept if it fits with those kept before it. One that's left out is given its
-   reason from the list if it's a skip, or else `no room in` and its windows.
+1. Each must-see is kept if it fits with those kept before it. A showpiece that doesn't is *lowered*
+   to worthwhile, with the windows and the eyepiece that those thresholds give it, and tried again.
+   One that's been kept is never lowered for a later one, and no other object is lowered. A must-see
+   that's left out is given its reason from the list if it's a skip, or else `no room in` and its
+   worthwhile windows.
 2. Other objects that fit are added, one at a time. The kind with the fewest chosen so far is
    preferred, then a showpiece, and then the catalog's order.
 3. Only then are times fixed. Each slot starts as early as it can while the rest still fit after it.
@@ -191,7 +194,8 @@ in src/conditions.stet, and NOTES.md has the finer rules.
 A `PlanRequest` also takes `omit`, a `break_time`, which `tonight.break_in` makes from the lodge's
 times, and `round_to`, which is the M of `--round` and goes by the lodge's `time_zone`. A plan has its
 `slots`, its `break_time` and the must-sees that were `left_out`, and `tonight.write_plan` writes it
-as the command does.
+as the command does. Each slot and each must-see that was left out has the `assessment` that the plan
+went by. A lowered one is worthwhile, and has no limit.
 
 ## What's proved, and what isn't
 The session is sampled once a minute, and the proofs speak only of those minutes. They take as given
@@ -236,20 +240,23 @@ These are proved of every assessment that `tonight.assess` returns:
   that differ only in that some rows of one are more fully lit.
 
 These are proved of every plan that `tonight.make_plan` returns, rounded or not:
-- Every slot lies within a window that `assess` gives its object, has time for the setup and every
-  guest's turn, and overlaps neither another slot nor the break.
+- Every slot lies within a window of its object, has time for the setup and every guest's turn, and
+  overlaps neither another slot nor the break.
+- The slot's rating, eyepiece and windows are those that `assess` gives, unless it's a must-see that
+  was lowered from showpiece to worthwhile. Then the rules above about the ridges, the sun, the
+  thresholds and the eyepiece hold of its worthwhile windows, and no stretch is missing from them.
 - There are at most N slots. No row of the catalog comes twice, and no skip or omitted object comes
   at all. An object that's listed in two rows counts as two.
 - Unless there are N, no other object that isn't omitted would fit with them, however they were
   rearranged.
-- A must-see has no slot only if it can't fit with the earlier must-sees that have one. The plan's
-  `left_out` lists every must-see that has no slot, and nothing else.
+- A must-see has no slot only if, even as worthwhile, it can't fit with the earlier must-sees as they
+  were kept. The plan's `left_out` lists every must-see that has no slot, and nothing else.
 - Rounding never changes which objects are shown, or their order, and makes no slot earlier.
 - If the slots could all be delayed to round times and keep these rules, they are, each to the first
   that it could have. Finding which minutes are round is only tested.
 
-In these rules, an object fits only within the windows of its own rating. So a showpiece, even a
-must-see, can be left out while there's room at a time when it's only worthwhile.
+In these rules, an object fits only within the windows of its rating in the plan. So a showpiece that
+isn't a must-see can be left out while there's room at a time when it's only worthwhile.
 
 These are only tested:
 - Positions, against Meeus's worked examples, and the model of light, against published figures.
@@ -265,10 +272,11 @@ These are only tested:
   better rating. src/plain_model.tests compares 1,500 generated lodges with a plain version of these
   pages, apart from the few where a minute is too close to call.
 - Why no eyepiece suits an object, and that `assess` returns at all, without a panic.
-- Which objects a plan prefers, and that its slots are as early as they can be, in the right order.
-  src/plain_plan.tests compares 2,000 generated evenings, of up to 7 slots, with a search of every
-  order.
-- Where slots go when they can't all be at round times. The same 2,000 evenings are rounded, and
+- Which objects a plan prefers, that a must-see is lowered only if it has no room as a showpiece, and
+  that slots are as early as they can be, in the right order. src/plain_plan.tests compares 2,500
+  generated evenings, of up to 7 slots, with a search of every order.
+- That a showpiece is worthwhile whenever it's a showpiece, so that lowering it loses it no time.
+- Where slots go when they can't all be at round times. The same 2,500 evenings are rounded, and
   compared with a plain version of the rule.
 - That `make_plan` refuses just the requests that it should, and otherwise returns, without a panic.
 - Reading the files and the options, local times, and the printed list and running order, including

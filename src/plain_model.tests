@@ -131,7 +131,7 @@ data Verdict {
   also: Condition? = none,
 }
 
-fn Trial.library_verdict(self) -> Verdict {
+fn Trial.night(self) -> Night {
   end = start + 1m * minutes
   moon = [(start, @moon, @percent_lit), (end, @later_moon, @later_percent_lit)].map(
     ((time, at, percent_lit)) => MoonRow {
@@ -144,9 +144,11 @@ fn Trial.library_verdict(self) -> Verdict {
   (ra, dec) = (RightAscension { degrees: @sun.ra }, Declination { degrees: @sun.dec })
   sun = [start, end].map(time => SunRow { time, ra, dec })
   session = Session { start, end, guests: @guests }
-  tonight = Night(@site, Horizon(@ridges), SunTable(sun), MoonTable(moon), session)
+  Night(@site, Horizon(@ridges), SunTable(sun), MoonTable(moon), session)
+}
 
-  found = rating.assess(tonight, @object)
+fn Trial.library_verdict(self) -> Verdict {
+  found = rating.assess(@night(), @object)
   verdict = Verdict { rating: found.rating, eyepiece: found.eyepiece?.name, windows: found.windows }
   some(:unmet(unmet)) = found.limit else return verdict
   Verdict { ..verdict, limit: unmet.condition, longest_run: unmet.longest_run, also: unmet.also }
@@ -377,4 +379,24 @@ test "an assessment is what the plain model gives" {
 
   // Every condition has made a skip, and all but the horizon and the ridge have cost a showpiece.
   expect seen.size == 9 + 7 + 1
+}
+
+test "a showpiece that's lowered to worthwhile loses none of its time" {
+  var showpieces = 0
+  for seed in 0..1500 {
+    tonight = trial(seed)
+    if tonight.is_refused() { continue }
+    (evening, object) = (tonight.night(), tonight.object)
+    listed = rating.assess(evening, object)
+    if listed.rating != :showpiece { continue }
+
+    wider = rating.as_worthwhile(evening, object).windows
+    for window in listed.windows {
+      expect wider.any(other => other.first <= window.first and window.last <= other.last)
+    }
+
+    showpieces += 1
+  }
+
+  expect showpieces > 50
 }

@@ -32,8 +32,10 @@ const strict_lodge = lodge_with(lodge.Standard {
   framing: optics.Framing { ..fixtures.framing, min_apparent_size_arcmin: 100.0 },
 })
 
-// Towers break up the windows, so that objects compete for the same minutes.
+// Towers break up the windows, so that objects compete for the same minutes. In the last few
+// hundred evenings they're all sinking, so that many are showpieces only at first.
 fn draw(seed: Int) -> Evening {
+  (least_risen, most_risen) = if seed < 2_000 { (0.0, 160.0) } else { (130.0, 148.0) }
   var rng = random.new(seed), ridges = ""
   for sector in 0..18 {
     (foot, width) = (F64(sector) * 20.0, between(edit rng, 0.1, 17.0))
@@ -45,7 +47,7 @@ fn draw(seed: Int) -> Evening {
   night = scene.night()
   objects = List.filled_by(6 + rng.below(10), row => {
     (kind, size) = [("star", ""), ("cluster", "10"), ("planet", "1")][rng.below(3)]
-    (ra, dec) = (risen_by(between(edit rng, 0.0, 160.0)), rng.below(100) - 50)
+    (ra, dec) = (risen_by(between(edit rng, least_risen, most_risen)), rng.below(100) - 50)
     listed("{row},{kind},{ra},{dec},{[1, 1, 9][rng.below(3)]},{size},")
   })
 
@@ -153,7 +155,7 @@ fn is_lowered(assessment: Assessment) -> Bool {
 test "a plan is the one that trying every order gives" {
   set_time_limit(120s)
   var full = 0, crowded_out = 0, in_later_window = 0, lowered = 0, lowered_in_vain = 0
-  for seed in 0..2_000 {
+  for seed in 0..2_500 {
     var evening = draw(seed)
     made = plan.make(evening.night, evening.objects, evening.wanted)
     chosen = evening.choose()
@@ -209,7 +211,7 @@ fn Evening.safe_round_times(self, slots: [Slot], from: Int, step: Int) -> List<I
 test "slots take their next round times if those all work, and nothing else in a plan changes" {
   set_time_limit(120s)
   var plainly_moved = 0, moved_further = 0, not_all_round = 0
-  for seed in 0..2_000 {
+  for seed in 0..2_500 {
     var evening = draw(seed)
     step = [5, 10, 15][seed % 3]
     before = plan.make(evening.night, evening.objects, evening.wanted)

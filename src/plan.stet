@@ -9,14 +9,16 @@ import ./timetable {
   Arrangement, Timetable, Turn, are_distinct, has_no_overlap, places, places_all,
 }
 
+part lemmas/plan
+
 // One object's time at the telescope.
 pub data Slot {
-  row: Size,  // The object's position in the catalog, from 0.
-  time: Run,  // In minutes from the session's start.
-  assessment: Assessment,
+  row: Size,               // The object's position in the catalog, from 0.
+  time: Run,               // In minutes from the session's start.
+  assessment: Assessment,  // A must-see may have been lowered from showpiece to worthwhile.
 }
 
-// A must-see that has no slot. Either it's a skip, or there was no room in its windows.
+// A must-see that has no slot. Either it's a skip, or there was no room even as worthwhile.
 pub data LeftOut { row: Size, assessment: Assessment }
 
 pub data Plan {
@@ -26,14 +28,23 @@ pub data Plan {
 }
 
 pub fn make(night: Night, objects: [SkyObject], wanted: PlanRequest) -> Plan {
-  spec list = objects.map(object => rating.assess(night, object))
+  spec listed = objects.map(object => rating.assess(night, object))
+
+  // An object has its assessment from the list, unless it's a must-see that was lowered.
+  claim if succeeds {
+    every slot in result.slots {
+      slot.row < objects.size
+        and (identical(slot.assessment, listed[slot.row])
+          or (wanted.must_see.has(objects[slot.row].name)
+            and listed[slot.row].rating == :showpiece
+            and identical(slot.assessment, rating.as_worthwhile(night, objects[slot.row]))))
+    }
+  }
 
   // A slot lies within one of its object's own windows, and is clear of the break.
   claim if succeeds {
     every slot in result.slots {
-      slot.row < objects.size
-        and identical(slot.assessment, rating.assess(night, objects[slot.row]))
-        and is_slot(night, slot.assessment.windows, wanted.break_time, slot.time.first)
+      is_slot(night, slot.assessment.windows, wanted.break_time, slot.time.first)
         and slot.time.last == slot.time.first + night.minutes_needed()
     }
   }
@@ -61,7 +72,7 @@ pub fn make(night: Night, objects: [SkyObject], wanted: PlanRequest) -> Plan {
   // Unless the plan is full, no arrangement of its objects has room for one that isn't omitted.
   claim if succeeds and result.slots.size < wanted.max_objects {
     every starts: Arrangement {
-      if keeps_the_rules(starts, night, list, wanted.break_time)
+      if keeps_the_rules(starts, night, result.assessments(listed), wanted.break_time)
           and every slot in result.slots { places(starts, slot.row) } {
         every row, object in objects {
           if places(starts, row) { has_slot(result.slots, row) or wanted.omit.has(object.name) }
@@ -73,7 +84,7 @@ pub fn make(night: Night, objects: [SkyObject], wanted: PlanRequest) -> Plan {
   // A must-see has a slot if any arrangement has it and the earlier must-sees that have one.
   claim if succeeds and wanted.rows_in(objects) returns asked {
     every starts: Arrangement {
-      if keeps_the_rules(starts, night, list, wanted.break_time) {
+      if keeps_the_rules(starts, night, result.assessments(listed), wanted.break_time) {
         every given, row in asked.must_see {
           if places(starts, row) and not has_slot(result.slots, row) {
             any earlier in asked.must_see[..given] {
@@ -82,6 +93,18 @@ pub fn make(night: Night, objects: [SkyObject], wanted: PlanRequest) -> Plan {
           }
         }
       }
+    }
+  }
+
+  // If it's a showpiece, that goes for all of the time when it's worthwhile.
+  claim if succeeds {
+    every missed in result.left_out {
+      missed.row < objects.size
+        and if listed[missed.row].rating == :showpiece {
+          identical(missed.assessment, rating.as_worthwhile(night, objects[missed.row]))
+        } else {
+          identical(missed.assessment, listed[missed.row])
+        }
     }
   }
 
@@ -97,9 +120,17 @@ pub fn make(night: Night, objects: [SkyObject], wanted: PlanRequest) -> Plan {
   if wanted.break_time is some(pause) { pause.check_against(night.session) }
   is_round = wanted.round_to.map(step => rounding.round_minutes(night.lodge, night.session, step))
 
-  assessments = objects.map(object => rating.assess(night, object))
-  timetable = timetable_for(night, assessments, wanted.break_time)
-  chosen = choose(timetable, objects, assessments, named, wanted.max_objects)
+  var assessments = objects.map(object => rating.assess(night, object))
+  var timetable = timetable_for(night, assessments, wanted.break_time)
+  kept = keep_must_sees(
+    night,
+    objects,
+    named.must_see,
+    wanted.break_time,
+    edit assessments,
+    edit timetable,
+  )
+  chosen = add_others(timetable, objects, assessments, named, wanted.max_objects, kept)
   slots = slots_for(timetable, assessments, sinking_first(night, objects, chosen), is_round)
   prove every row in named.omitted { wanted.omit.has(objects[row].name) }
   prove every starts: Arrangement {
@@ -109,7 +140,9 @@ pub fn make(night: Night, objects: [SkyObject], wanted: PlanRequest) -> Plan {
   left_out = named.must_see
     .filter(row => not chosen.has(row))
     .map(row => LeftOut { row, assessment: assessments[row] })
-  Plan { slots, break_time: wanted.break_time, left_out }
+  made = Plan { slots, break_time: wanted.break_time, left_out }
+  proof plan_gives_back(made, listed, assessments)
+  made
 }
 
 // Rounding never changes which objects are shown, or their order, and makes no slot earlier.
@@ -169,17 +202,7 @@ spec fn could_delay_to(turns: [Turn], night: Night, made: Plan) -> Bool {
 }
 
 fn timetable_for(night: Night, assessments: [Assessment], break_time: Break?) -> Timetable {
-  claim result.slot_length == night.minutes_needed() and result.can_start.size == assessments.size
-  claim every row, assessment in assessments {
-    every start: Size {
-      result.allows(row, start)
-        == (start <= result.minutes and is_slot(night, assessment.windows, break_time, start))
-    }
-  }
-
-  claim every starts: Arrangement {
-    if keeps_the_rules(starts, night, assessments, break_time) { result.is_possible(starts) }
-  }
+  claim is_timetable_for(result, night, assessments, break_time)
 
   Timetable {
     minutes: night.session.minutes(),
@@ -213,20 +236,76 @@ fn is_clear_of(break_time: Break?, start: Moment, end: Moment) -> Bool {
   end <= pause.start or pause.end <= start
 }
 
-// Returns rows that fit together. No times are fixed, so an earlier choice makes way for a later
-// one.
-fn choose(
+// Returns the must-sees that fit together. A showpiece that doesn't fit is lowered to worthwhile,
+// in its assessment and in the timetable, and tried again.
+fn keep_must_sees(
+  night: Night,
+  objects: [SkyObject],
+  must_see: [Size],
+  break_time: Break?,
+  edit assessments: List<Assessment>,
+  edit timetable: Timetable,
+) -> List<Size> {
+  proved require are_distinct(must_see), is_timetable_for(timetable, night, assessments, break_time)
+
+  spec listed = old assessments
+  claim is_timetable_for(timetable, night, assessments, break_time)
+  claim are_distinct(result) and result.size <= must_see.size
+  claim every row in result { must_see.has(row) }
+  claim keeps_what_fits(timetable, must_see, result)
+  claim assessments.size == listed.size and every row, assessment in assessments {
+    can_lower = must_see.has(row) and listed[row].rating == :showpiece
+    (identical(assessment, listed[row]) and (result.has(row) or not can_lower))
+      or (can_lower
+        and assessment.rating == :worthwhile
+        and identical(assessment, rating.as_worthwhile(night, objects[row])))
+  }
+
+  var kept = List<Size>()
+  for given, row in must_see {
+    invariant is_timetable_for(timetable, night, assessments, break_time)
+    invariant are_distinct(kept) and kept.size <= given
+    invariant every earlier in kept { must_see[..given].has(earlier) }
+    invariant keeps_what_fits(timetable, must_see[..given], kept)
+    invariant assessments.size == listed.size and every other, assessment in assessments {
+      can_lower = must_see[..given].has(other) and listed[other].rating == :showpiece
+      (identical(assessment, listed[other]) and (kept.has(other) or not can_lower))
+        or (can_lower
+          and assessment.rating == :worthwhile
+          and identical(assessment, rating.as_worthwhile(night, objects[other])))
+    }
+
+    if assessments[row].rating == :showpiece
+        and not timetable.fits_in(timetable.room_beside(kept), row) {
+      spec before = timetable
+      assessments[row] = rating.as_worthwhile(night, objects[row])
+      timetable.can_start[row] = possible_starts(night, assessments[row].windows, break_time)
+      proof later_row_makes_no_room(before, timetable, must_see[..given], kept, row)
+    }
+
+    if timetable.fits_in(timetable.room_beside(kept), row) { kept.push(row) }
+  }
+
+  kept
+}
+
+// Adds rows that fit with those chosen. No times are fixed, so an earlier choice makes way for a
+// later one.
+fn add_others(
   timetable: Timetable,
   objects: [SkyObject],
   assessments: [Assessment],
   named: NamedRows,
   max_objects: PlanSize,
+  take chosen: List<Size>,
 ) -> List<Size> {
-  proved require are_distinct(named.must_see), named.must_see.size <= max_objects
-  proved require every row in named.must_see { not named.omitted.has(row) }
+  proved require are_distinct(chosen), chosen.size <= max_objects
+  proved require every row in chosen { not named.omitted.has(row) }
+  proved require keeps_what_fits(timetable, named.must_see, chosen)
 
   claim are_distinct(result) and result.size <= max_objects
   claim every row in result { not named.omitted.has(row) }
+  claim every row in old chosen { result.has(row) }
   claim keeps_what_fits(timetable, named.must_see, result)
   claim if result.size < max_objects {
     every starts: Arrangement {
@@ -236,14 +315,6 @@ fn choose(
         }
       }
     }
-  }
-
-  var chosen = List<Size>()
-  for given, row in named.must_see {
-    invariant every kept in chosen { named.must_see[..given].has(kept) }
-    invariant keeps_what_fits(timetable, named.must_see[..given], chosen)
-
-    if timetable.fits_in(timetable.room_beside(chosen), row) { chosen.push(row) }
   }
 
   allowed = List.filled_by(objects.size, row => Size(row)).filter(row => not named.omitted.has(row))
@@ -330,6 +401,34 @@ fn slots_for(
     time: Run { first: turn.start, last: turn.start + timetable.slot_length },
     assessment: assessments[turn.row],
   })
+}
+
+// Returns each object's assessment as the plan gives it, or else as the list does.
+pub spec fn Plan.assessments(self, listed: [Assessment]) -> [Assessment] {
+  range_list(0, listed.size).map(row => @assessment_of(row, listed[row]))
+}
+
+spec fn Plan.assessment_of(self, row: Int, listed: Assessment) -> Assessment {
+  if @slots.find_where(slot => slot.row == row) is some(i) { return @slots[i].assessment }
+  if @left_out.find_where(missed => missed.row == row) is some(i) { return @left_out[i].assessment }
+  listed
+}
+
+spec fn is_timetable_for(
+  timetable: Timetable,
+  night: Night,
+  assessments: [Assessment],
+  break_time: Break?,
+) -> Bool {
+  timetable.minutes == night.session.minutes()
+    and timetable.slot_length == night.minutes_needed()
+    and timetable.can_start.size == assessments.size
+    and every row, assessment in assessments {
+      every start: Size {
+        timetable.allows(row, start)
+          == (start <= timetable.minutes and is_slot(night, assessment.windows, break_time, start))
+      }
+    }
 }
 
 pub spec fn has_slot(slots: [Slot], row: Int) -> Bool {

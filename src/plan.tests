@@ -44,9 +44,21 @@ test "a catalog with nothing to show gets no slots" {
 }
 
 test "of two must-sees that clash, the first is kept, and the other's place is filled" {
-  objects = [star("A", 144.0), star("B", 144.0), star("C", 50.0), star("Below", -40.0)]
+  objects = [star("A", 164.0), star("B", 164.0), star("C", 50.0), star("Below", -40.0)]
   expect order(objects, 2, ["B", "A"]) == "B 0-20, C 20-40, no A"
   expect order(objects, 3, ["Below", "A", "B"]) == "A 0-20, C 20-40, no Below, no B"
+}
+
+// Each of these is a showpiece for 23 minutes, and worthwhile for 103.
+test "a must-see is lowered to make it fit, but no other object is" {
+  objects = [star("A", 144.0), star("B", 144.0), star("C", 144.0)]
+  expect order(objects, 3) == "A 0-20"
+  expect order(objects, 3, ["C", "A"]) == "C 0-20, A 20-40"
+}
+
+test "a showpiece that's been kept isn't lowered to make way for a later must-see" {
+  expect order([star("A", 144.0), star("Low", 164.0)], 2, ["A", "Low"]) == "A 0-20, no Low"
+  expect order([star("A", 144.0), star("Low", 164.0)], 2, ["Low", "A"]) == "Low 0-20, A 20-40"
 }
 
 test "a must-see counts toward its kind only if it's kept" {

@@ -23,7 +23,8 @@ pub data Assessment {
   // none.
   windows: List<Run> = [],
 
-  // What keeps the object from the next rating up. This is none for a showpiece.
+  // What keeps the object from the next rating up. This is none for a showpiece, even one that a
+  // plan has lowered to worthwhile.
   limit: Limit? = none,
 }
 
@@ -175,6 +176,51 @@ pub fn assess(night: Night, object: SkyObject) -> Assessment {
     }
     :limited(limit) => Assessment { rating: :skip, limit }
   }
+}
+
+// Holds a showpiece only to the worthwhile thresholds, which may give it more time.
+pub fn as_worthwhile(night: Night, showpiece: SkyObject) -> Assessment {
+  spec samples = night.track(showpiece)
+  spec wanted = rules_for(night, showpiece, :worthwhile)
+
+  // These say what `assess` does of an object that's only worthwhile.
+  claim result.rating == :worthwhile
+  claim result.eyepiece is some(eyepiece)
+    and rules.is_best_fit(
+      :fits(eyepiece),
+      showpiece,
+      night.lodge.telescope,
+      wanted.standard.framing,
+    )
+
+  claim if result.eyepiece is some(eyepiece) {
+    every window in result.windows {
+      every minute in window.first..=window.last { wanted.are_kept(eyepiece, samples[minute]) }
+    }
+  }
+
+  claim every window in result.windows {
+    every minute in window.first..=window.last {
+      is_safe(samples[minute])
+        and is_in_the_open(samples[minute], night.horizon, wanted)
+        and hides_the_sun(night.horizon, night.lights[minute].sun_altitude)
+    }
+  }
+
+  claim misses_nothing(
+    result.windows,
+    criteria_for(night, showpiece, :worthwhile),
+    samples,
+    night.minutes_needed(),
+  )
+
+  (criteria, track) = (criteria_for(night, showpiece, :worthwhile), night.track(showpiece))
+  :windows(windows) = sift(criteria, track, night.minutes_needed())
+    else panic("a showpiece can't ask for less than worthwhile does")
+  proof clear_windows_keep_the_rules(criteria, track, windows)
+  proof clear_windows_hide_the_sun(criteria, night, track, windows)
+  proof clear_windows_are_in_the_open(criteria, wanted, night.horizon, track, windows)
+  Assessment { rating: :worthwhile, eyepiece: criteria.eyepiece(), windows }
 }
 
 pub spec fn rules_for(night: Night, object: SkyObject, rating: Rating) -> Rules {

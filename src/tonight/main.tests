@@ -320,19 +320,20 @@ test "a plan that's wrongly asked for is refused" with scenarios {
   })
 }
 
-test "rows that share a name are objects of their own, but can't be named" with scenarios {
+test "a catalog with a repeated row gives a list, but no running order" with scenarios {
   with_example(() => {
-    rows = read_file("example/catalog.csv") else panic("the example has a catalog")
-    write_file("example/catalog.csv", "{rows}M15,globular,21:29:58,+12:10,6.2,12,\n")
-    expect run_command("{new_moon} --plan 3 --must M15")
-      == refusal(`more than one row of the catalog is named "M15"`)
-    expect run_command(new_moon).stdout.count("\nM15 ") == 2
-    expect planned("--plan 12").count(line => line.ends_with(" M15")) == 1
-
-    // At this pace, its window has time for both.
-    change_setting(`"setup_minutes": 5`, `"setup_minutes": 1`)
-    expect planned("--plan 12", new_moon.replace("12", "1"))[1..3]
-      == ["18:30-18:33 M15", "18:33-18:36 M15"]
+    (name, options) = each(
+      ("Almach", `--plan 7 --omit "Orion Nebula"`),
+      ("M15", "--plan 12"),
+      ("M15", "--plan 3 --must M15"),
+      ("Pleiades", "--plan 1"),
+    )
+    rows = text_of("catalog.csv")
+    row = rows.lines().first_where(line => line.starts_with(name)) else panic("it's listed")
+    write_file("example/catalog.csv", "{rows}{row}\n")
+    expect run_command("{new_moon} {options}")
+      == refusal("more than one row of the catalog is named \"{name}\"")
+    expect run_command(new_moon).stdout.count("\n{name} ") == 2
   })
 }
 

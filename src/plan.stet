@@ -59,6 +59,11 @@ pub fn make(night: Night, objects: [SkyObject], wanted: PlanRequest) -> Plan {
 
   // The telescope is never needed for two objects at once, and no object comes twice.
   claim if succeeds { are_one_at_a_time(result.slots) }
+  claim if succeeds {
+    every later, slot in result.slots {
+      every earlier in result.slots[..later] { objects[earlier.row].name != objects[slot.row].name }
+    }
+  }
 
   // Guests are never promised a skip, or an object that the guide omitted.
   claim if succeeds {

@@ -18,7 +18,7 @@ None.
 8. A stretch that's given with no "also" meets, at every sampled minute, every condition of the
    rating that was missed. An "also" names a condition that really fails in it.
 9. Every slot of a running order lies within a window of its object, has time for the whole group,
-   and overlaps neither another slot nor the break. No object comes twice, and no skip or omitted
+   and overlaps neither another slot nor the break. No name comes twice, and no skip or omitted
    object comes at all. At every sampled minute of a slot, its object meets all the conditions of
    the rating on its line, through the eyepiece named there.
 10. Unless a running order has as many objects as were asked for, no other that isn't omitted would

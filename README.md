@@ -71,7 +71,8 @@ Pleiades  no eyepiece suits it: too large for the field
 | `--break HH:MM-HH:MM` | One time that no slot overlaps, though slots may touch its ends. It has to be wholly within the session, and end after it starts. |
 | `--round M` | Start slots at round times, where they fit. M is 5, 10 or 15, and the session has to start on a whole minute. |
 
-A name has to match just one row of the catalog exactly, and can only be given once. The command
+A name has to match a row of the catalog exactly, and can only be given once. If any two rows have
+exactly the same name, a running order is refused, though the catalog still gives a list. The command
 exits with 0 even if nothing fits. A repeated `--plan` or `--round` takes its last value.
 
 Each object gets one slot, which starts at a sampled minute and lies within one of its windows.
@@ -245,8 +246,8 @@ These are proved of every plan that `tonight.make_plan` returns, rounded or not:
 - The slot's rating, eyepiece and windows are those that `assess` gives, unless it's a must-see that
   was lowered from showpiece to worthwhile. Then the rules above about the ridges, the sun, the
   thresholds and the eyepiece hold of its worthwhile windows, and no stretch is missing from them.
-- There are at most N slots. No row of the catalog comes twice, and no skip or omitted object comes
-  at all. An object that's listed in two rows counts as two.
+- There are at most N slots. No name comes twice, and no skip or omitted object comes at all. An
+  object that's listed under two names counts as two.
 - Unless there are N, no other object that isn't omitted would fit with them, however they were
   rearranged.
 - A must-see has no slot only if, even as worthwhile, it can't fit with the earlier must-sees as they

@@ -5,6 +5,8 @@ fn star(name: Str, risen: F64) -> SkyObject {
   SkyObject { ..on_equator("star", risen, "1,,"), name }
 }
 
+fn high_stars(count: Size) -> List<SkyObject> { List.filled_by(count, i => star("S{i}", 50.0)) }
+
 fn cluster(name: Str, risen: F64) -> SkyObject {
   SkyObject { ..on_equator("cluster", risen, "1,10,"), name }
 }
@@ -35,8 +37,7 @@ test "the object that's highest soonest goes first" {
 }
 
 test "slots fill the session to its last minute" {
-  expect order(List.filled(7, star("A", 50.0)), 12)
-    == "A 0-20, A 20-40, A 40-60, A 60-80, A 80-100, A 100-120"
+  expect order(high_stars(7), 12) == "S0 0-20, S1 20-40, S2 40-60, S3 60-80, S4 80-100, S5 100-120"
 }
 
 test "a catalog with nothing to show gets no slots" {
@@ -75,7 +76,7 @@ test "an omitted object stays out, even with room to spare" {
 fn starts_around(from: Duration, to: Duration) -> List<Size> {
   break_time = Break { start: fixtures.start + from, end: fixtures.start + to }
   wanted = PlanRequest { max_objects: 12, break_time }
-  make(Scene {}.night(), List.filled(7, star("A", 50.0)), wanted).slots.map(slot => slot.time.first)
+  make(Scene {}.night(), high_stars(7), wanted).slots.map(slot => slot.time.first)
 }
 
 test "slots may touch the break, but not overlap it by a second" {
@@ -98,7 +99,7 @@ fn rounded_starts(objects: [SkyObject], break_time: Break? = none) -> List<Size>
 }
 
 test "rounding pushes no slot past the session's end" {
-  stars = List.filled(6, star("A", 50.0))
+  stars = high_stars(6)
   expect rounded_starts(stars[..4]) == [0, 30, 60, 90]
   expect rounded_starts(stars[..5]) == [0, 30, 60, 80, 100]
   expect rounded_starts(stars) == [0, 20, 40, 60, 80, 100]
@@ -110,7 +111,7 @@ test "rounding pushes no slot out of its window" {
 }
 
 test "a slot that would be rounded into the break goes after it, if there's room" {
-  stars = List.filled(4, star("A", 50.0))
+  stars = high_stars(4)
   pause = Break { start: fixtures.start + 45m, end: fixtures.start + 65m }
   expect rounded_starts(stars[..2], pause) == [0, 75]
   expect rounded_starts(stars, pause) == [0, 20, 75, 95]

@@ -66,7 +66,10 @@ internal fn PlanRequest.rows_in(self, objects: [SkyObject]) -> NamedRows {
     every row in result.must_see { not result.omitted.has(row) }
   }
 
+  claim if succeeds { have_distinct_names(objects) }
+
   if @must_see.size > @max_objects { fail BadRequest.too_many_must_sees(@max_objects) }
+  check_names_differ(objects)
 
   names = @must_see + @omit
   var rows = List<Size>()
@@ -81,12 +84,34 @@ internal fn PlanRequest.rows_in(self, objects: [SkyObject]) -> NamedRows {
   NamedRows { must_see: rows[..@must_see.size], omitted: rows[@must_see.size..] }
 }
 
+// A row that's repeated, as when two lists are joined, could be shown twice.
+fn check_names_differ(objects: [SkyObject]) {
+  claim succeeds == have_distinct_names(objects)
+
+  var seen = Set<Text>()
+  for done, object in objects {
+    invariant have_distinct_names(objects[..done])
+    invariant every name: Text {
+      seen.has(name) == any earlier in objects[..done] { earlier.name == name }
+    }
+
+    if seen.has(object.name) { fail BadRequest.ambiguous_name(object.name) }
+    seen.add(object.name)
+  }
+}
+
 fn row_named(objects: [SkyObject], name: Str) -> Size {
+  proved require have_distinct_names(objects)
+
   claim if succeeds { is_only_row_of(result, name, objects) }
 
-  row = objects.find_where(object => object.name == name) else fail BadRequest.unknown_name(name)
-  if objects[row + 1..].any(object => object.name == name) { fail BadRequest.ambiguous_name(name) }
-  row
+  objects.find_where(object => object.name == name) else fail BadRequest.unknown_name(name)
+}
+
+pub spec fn have_distinct_names(objects: [SkyObject]) -> Bool {
+  every later, object in objects {
+    every earlier in 0..later { objects[earlier].name != object.name }
+  }
 }
 
 pub spec fn are_rows_of(rows: [Size], names: [Text], objects: [SkyObject]) -> Bool {

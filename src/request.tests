@@ -1,7 +1,7 @@
 import ./fixtures
 
-fn rows(must_see: [Text], omit: [Text]) -> NamedRows {
-  objects = ["A", "Twin", "B", "C", "Twin"].map(name => fixtures.listed("{name},star,1h,0,1,,"))
+fn rows(must_see: [Text], omit: [Text], last_name: Str = "twin") -> NamedRows {
+  objects = ["A", "Twin", "B", "C", last_name].map(name => fixtures.listed("{name},star,1h,0,1,,"))
   PlanRequest { max_objects: 2, must_see, omit }.rows_in(objects)
 }
 
@@ -13,8 +13,13 @@ test "a name has to match just one row exactly" {
   name = each("a", "A ", "Twi", "")
   expect rows([name], []) fails BadRequest.unknown_name(_)
   expect rows([], [name]) fails BadRequest.unknown_name(_)
-  expect rows(["Twin"], []) fails BadRequest.ambiguous_name("Twin")
-  expect rows([], ["Twin"]) fails BadRequest.ambiguous_name("Twin")
+}
+
+test "two rows can't have exactly the same name, whether it's asked for or not" {
+  expect rows([], [], "Twin") fails BadRequest.ambiguous_name("Twin")
+  expect rows(["Twin"], [], "Twin") fails BadRequest.ambiguous_name("Twin")
+  expect rows([], ["Twin"], "Twin") fails BadRequest.ambiguous_name("Twin")
+  expect rows(["Twin"], ["twin"]) == NamedRows { must_see: [1], omitted: [4] }
 }
 
 test "a name can't be given twice" {

@@ -729,3 +729,19 @@ test "of two must-sees that clash as showpieces, it's the later that's lowered" 
     ]
   })
 }
+
+test "the heading of a session of 24 hours or more gives the end's day" with scenarios {
+  with_example(() => {
+    (times, heading) = each(
+      ("07 --from 01:45 --to 01:30", "Sun 7 Nov 2027, 01:45 MDT to Mon 8 Nov 2027, 01:30 MST"),
+      ("06 --from 18:30 --to 17:30", "Sat 6 Nov 2027, 18:30 MDT to Sun 7 Nov 2027, 17:30 MST"),
+      ("06 --from 18:30 --to 17:29", "Sat 6 Nov 2027, 18:30 MDT to 17:29 MST"),
+    )
+    change_setting("America/Phoenix", "America/Denver")
+    write_tables(List.filled_by(4, day => (moment("2027-11-06T00:00:00Z") + 24h * day, 0.0, 0.0)))
+    for options in ["", " --plan 3"] {
+      answer = run_command("example --date 2027-11-{times} --guests 12{options}")
+      expect answer.stdout.lines().first() == heading
+    }
+  })
+}

@@ -1,6 +1,9 @@
+import random
 import ./fixtures { Scene, on_equator }
 import ./lodge
 import ./request { Break, PlanRequest }
+import ./almanac
+import ./horizon
 
 fn reason(kind: Str, risen: F64, looks: Str, scene: Scene = Scene {}) -> Text? {
   (night, object) = (scene.night(), on_equator(kind, risen, looks))
@@ -164,4 +167,30 @@ test "the break has its line even if no slot follows it" {
   expect plan_among_spires(20m, 120m).contains(
     "RUNNING ORDER (1)\n20:00-20:20  Twice  showpiece  40 mm (50x)\n20:20-22:00  break\n\n"
   )
+}
+
+fn night_of(session: Session) -> Night {
+  rows = List.filled_by(4, day => "{session.start + 24h * day},0h,0,50\n").join("")
+  table_text = "time,ra,dec,percent_lit\n{rows}"
+  (sun, moon) = (almanac.parse_sun(table_text), almanac.parse_moon(table_text))
+  Night(fixtures.equator_lodge, horizon.parse("azimuth,altitude\n0,0"), sun, moon, session)
+}
+
+test "a session ends at the first time from its start that its heading could mean" {
+  denver = zone.parse_posix("MST7MDT,M3.2.0,M11.1.0") else panic("that's a zone")
+  var rng = random.new(1)
+  for _ in 0..200 {
+    // The clocks go on or back within two days of these.
+    eve = fixtures.moment(["2027-03-13T00:00:00Z", "2027-11-06T00:00:00Z"][rng.below(2)])
+    start = eve + 15m * rng.below(48 * 4)
+    length = 15m * if rng.below(2) == 0 { 24 * 4 - 5 + rng.below(10) } else { rng.below(50 * 4) }
+    text = heading(night_of(Session { start, end: start + length, guests: 1 }), denver)
+    meant = List.filled_by(50 * 4, quarter => start + 15m * quarter).first_where(time => {
+      ["%H:%M %Z", "%a %-d %b %Y, %H:%M %Z"].any(
+        form => text.contains(" to {denver.format(form, time)}\n")
+      )
+    })
+
+    expect (text, meant) == (text, start + length)
+  }
 }

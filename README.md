@@ -39,7 +39,9 @@ first that does, as in `18:30-18:38; also not clear of the ridge`. With no "also
 every condition, and is only too short.
 
 Try `--date 2027-01-22` for a full moon. Times are the lodge's own, and `--to` may be after midnight.
-The command exits with 2 for input that it can't use, and with 3 if it couldn't print the list.
+If a session lasts 24 hours or more, as it can when the clocks go back, the heading gives the end's
+day too. The command exits with 2 for input that it can't use, and with 3 if it couldn't print the
+list.
 
 ## A running order
 `--plan N` prints a running order of at most N objects, from 1 to 12, in place of the ratings:

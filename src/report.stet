@@ -61,8 +61,12 @@ pub fn write_plan(night: Night, objects: [SkyObject], made: Plan, clock: Zone) -
 
 fn heading(night: Night, clock: Zone) -> Text {
   session = night.session
-  start = clock.format("%a %-d %b %Y, %H:%M %Z", session.start)
-  end = clock.format("%H:%M %Z", session.end)
+  with_day = "%a %-d %b %Y, %H:%M %Z"
+  start = clock.format(with_day, session.start)
+  end = clock.format(
+    if session.end - session.start >= 24h { with_day } else { "%H:%M %Z" },
+    session.end,
+  )
   guests = Int(session.guests).with_noun("guest", "guests")
   "{start} to {end}\nEach object takes {in_minutes(night.minutes_needed())} for {guests}.\n"
 }

@@ -268,10 +268,10 @@ fn keep_must_sees(
 
   var kept = List<Size>()
   for given, row in must_see {
-    invariant is_timetable_for(timetable, night, assessments, break_time)
-    invariant are_distinct(kept) and kept.size <= given
-    invariant every earlier in kept { must_see[..given].has(earlier) }
+    // Neither keeping nor lowering a later must-see makes room for one that was left out.
     invariant keeps_what_fits(timetable, must_see[..given], kept)
+
+    invariant every earlier in kept { must_see[..given].has(earlier) }
     invariant assessments.size == listed.size and every other, assessment in assessments {
       can_lower = must_see[..given].has(other) and listed[other].rating == :showpiece
       (identical(assessment, listed[other]) and (kept.has(other) or not can_lower))

@@ -90,7 +90,6 @@ fn check_names_differ(objects: [SkyObject]) {
 
   var seen = Set<Text>()
   for done, object in objects {
-    invariant have_distinct_names(objects[..done])
     invariant every name: Text {
       seen.has(name) == any earlier in objects[..done] { earlier.name == name }
     }

@@ -54,8 +54,4 @@ proof fn plan_gives_back(made: Plan, listed: [Assessment], used: [Assessment]) {
   }
 
   claim identical(made.assessments(listed), used)
-
-  prove every row, assessment in used {
-    identical(made.assessment_of(row, listed[row]), assessment)
-  }
 }

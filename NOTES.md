@@ -9,8 +9,8 @@ None.
 3. A reported window is long enough for the whole group.
 4. Between any two moon tables that are accepted, the brighter moon never improves a rating. A
    brighter moon is one that's more fully lit, in the same place.
-5. An object that has a good enough window is never left off the list, or listed lower than it earned.
-   Each such window is reported once, at its full length.
+5. An object that has a good enough window is never left off the list, or listed lower than it
+   earned. Each such window is reported once, at its full length.
 6. The limiting condition is one that really holds the object back. The moon is never blamed for an
    object that would miss the list anyway.
 7. Nothing is recommended at a minute when the sun is less than a degree below any part of the
@@ -64,7 +64,7 @@ None.
   slot comes after it, or there are no slots at all.
 - A must-see that's left out takes none of the N places, and doesn't count toward its kind. Its
   "no room in" gives its whole worthwhile windows, with nothing cut out for the break.
-- A must-see that's lowered stays worthwhile, even if part of its slot is good enough for a showpiece.
+- A must-see that's lowered stays worthwhile, even if it's a showpiece for part of its slot.
 - An object's highest minute is taken over the whole session, even outside its windows or in the
   break. If several minutes are equally high, it's the first.
 - A round time is one when the lodge's clocks show a multiple of M minutes past the hour, and no

@@ -22,6 +22,12 @@ awk 'BEGIN {
 test "$(grep -c '^N[0-9]' out)" = 8000
 test "$(grep -cE '^(SHOWPIECE|WORTHWHILE|SKIP) \([1-9]' out)" = 3
 
+# The twelve showpieces that are lost soonest compete for dusk, so some are lowered to fit.
+must_sees=$(awk '/^N[0-9]/ && ++count <= 12 { print "--must", $1 }' out)
+"$PROGRAM" lodge --date 2027-01-15 --from 18:00 --to 06:00 --guests 20 --plan 12 $must_sees > out
+grep -qx 'RUNNING ORDER (12)' out
+grep -q ' worthwhile ' out
+
 "$PROGRAM" lodge --date 2027-01-15 --from 18:00 --to 06:00 --guests 20 --plan 12 > out
 grep -qx 'RUNNING ORDER (12)' out
 

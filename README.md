@@ -278,7 +278,7 @@ These are only tested:
 - Which objects a plan prefers, that a must-see is lowered only if it has no room as a showpiece, and
   that slots are as early as they can be, in the right order. src/plain_plan.tests compares 2,500
   generated evenings, of up to 7 slots, with a search of every order.
-- That a showpiece is worthwhile whenever it's a showpiece, so that lowering it loses it no time.
+- That a must-see that's lowered keeps all the time that it had as a showpiece.
 - Where slots go when they can't all be at round times. The same 2,500 evenings are rounded, and
   compared with a plain version of the rule.
 - That `make_plan` refuses just the requests that it should, and otherwise returns, without a panic.

@@ -18,7 +18,7 @@ test "a peak between two azimuths is found, even across north" {
   expect ridges.highest_between(358.0, 2.0) == 30.0
 }
 
-test "so is one that's just within reach, on either side of north" {
+test "a peak that's just within reach is found, on either side of north" {
   (peak, azimuth) = each((359.0, 1.0), (1.0, 359.0), (100.0, 102.0), (100.0, 98.0))
   ridges = parse("azimuth,altitude\n{peak - 0.01},0\n{peak},30\n{peak + 0.01},0\n")
   expect ridges.highest_between(azimuth, azimuth, 2.01) == 30.0

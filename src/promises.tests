@@ -140,7 +140,7 @@ test "a recommended object is clear of the ridges, even between the sampled minu
   expect split_nights >= 10
 }
 
-test "so is every side of a large one, beside a cliff" {
+test "every side of a large object that's recommended is clear of the cliffs beside it" {
   var split_nights = 0
   for seed in 0..200 {
     tonight = evening_among_cliffs(seed)

@@ -1,8 +1,8 @@
 // The list of ratings that the command prints.
 import server/scenarios { CommandResult }
-import ../fixtures { moment }
 import ./main {
-  change_setting, refusal, run_example, with_example, write_catalog, write_outline, write_tables,
+  change_setting, lines_of, move_to_denver_in_november, refusal, run_example, with_example,
+  write_catalog, write_outline,
 }
 
 const new_moon_list: Str = embed "../../test/new_moon.out"
@@ -17,6 +17,28 @@ test "the example lodge's whole list at new moon" with scenarios {
 test "the example lodge's whole list at full moon" with scenarios {
   with_example(() => {
     expect run_example(date: "2027-01-22") == CommandResult { stdout: full_moon_list }
+  })
+}
+
+test "a catalog with no objects gets an empty list" with scenarios {
+  with_example(() => {
+    write_catalog("")
+    expect lines_of(run_example()) == ["SHOWPIECE (0)", "", "WORTHWHILE (0)", "", "SKIP (0)"]
+  })
+}
+
+// Returns the lines under one rating's caption.
+fn rated(caption: Str, date: Str) -> List<Text> {
+  sections = lines_of(run_example(date: date)).split_where(line => line.is_empty())
+  sections.first_where(lines => lines[0].starts_with(caption)) else panic("that's a rating")
+}
+
+test "the Orion Nebula is a skip while the moon is under two thirds lit" with scenarios {
+  with_example(() => {
+    expect rated("WORTHWHILE", "2027-01-15")
+      .any(line => line.starts_with("Orion Nebula 19:00-21:30 35 mm"))
+    expect rated("SKIP", "2027-01-16")
+      .has("Orion Nebula washed out by the moon: leaves only 9 minutes at a stretch, 21:21-21:30")
   })
 }
 
@@ -93,8 +115,7 @@ test "the heading of a session of 24 hours or more gives the end's day" with sce
       ("06", "18:30", "17:30", "Sat 6 Nov 2027, 18:30 MDT to Sun 7 Nov 2027, 17:30 MST"),
       ("06", "18:30", "17:29", "Sat 6 Nov 2027, 18:30 MDT to 17:29 MST"),
     )
-    change_setting("America/Phoenix", "America/Denver")
-    write_tables(List.filled_by(4, i => (moment("2027-11-06T00:00:00Z") + 24h * i, 0.0, 0.0)))
+    move_to_denver_in_november()
     for options in ["", "--plan 3"] {
       answer = run_example(options, date: "2027-11-{day}", from: from, to: to)
       expect answer.stdout.lines().first() == heading

@@ -1,7 +1,7 @@
 // Runs the real main on a simulated machine that holds the example lodge. This file has the helpers
 // that the tests beside it share, and the tests of the command line itself.
 import server/scenarios { CommandResult, read_file, run_command, start_command, write_file }
-import ../fixtures { true_sun }
+import ../fixtures { moment, true_sun }
 
 const example = embed "../../example/"
 
@@ -65,6 +65,12 @@ pub fn write_tables(rows: [(Moment, F64, F64)]) {
 
   write_file("example/sun.csv", sun)
   write_file("example/moon.csv", moon)
+}
+
+// Denver's clocks go back an hour at 02:00 on 2027-11-07.
+pub fn move_to_denver_in_november() {
+  change_setting("America/Phoenix", "America/Denver")
+  write_tables(List.filled_by(4, day => (moment("2027-11-06T00:00:00Z") + 24h * day, 0.0, 0.0)))
 }
 
 test "a wrong command line is refused" with scenarios {

@@ -6,8 +6,8 @@ import tzdata
 import server/scenarios { CommandResult, write_file }
 import ../fixtures { between, moment }
 import ./main {
-  change_setting, is_refused, refusal, run_example, text_of, with_example, write_catalog,
-  write_outline, write_tables,
+  change_setting, is_refused, move_to_denver_in_november, refusal, run_example, text_of,
+  with_example, write_catalog, write_outline, write_tables,
 }
 
 const new_moon_list: Str = embed "../../test/new_moon.out"
@@ -174,6 +174,16 @@ test "the clocks may be four hours from solar time, and no more" with scenarios 
   })
 }
 
+// At this longitude, Denver's clocks are over four hours from solar time only in summer.
+test "it's the clocks at the session's start that are compared with solar time" with scenarios {
+  with_example(() => {
+    move_to_denver_in_november()
+    change_setting("-109.2", "-152")
+    expect is_refused(run_example(date: "2027-11-06", from: "23:00", to: "04:00"), clock_words)
+    expect run_example(date: "2027-11-07", from: "02:00", to: "04:00").exit_code == 0
+  })
+}
+
 test "a lodge may keep UTC wherever it is, but not a distant zone's time" with scenarios {
   with_example(() => {
     change_setting("America/Phoenix", "UTC")
@@ -238,5 +248,28 @@ test "a moon table in fractions is refused, unless the moon is nearly new anyway
 
     expect run_example(date: "2027-01-09").stdout
       .contains("Crab Nebula     20:25-21:30  35 mm (40x)\n")
+  })
+}
+
+test "the sun table is refused before the longitude, and that before the moon" with scenarios {
+  with_example(() => {
+    true_moon = text_of("moon.csv")
+    write_moon_in_fractions()
+    expect run_example(date: "2027-01-22") == refusal(
+      "the moon table has the moon at most 1 percent lit at 2027-01-23T01:30:00.000Z, "
+        + "over 30 degrees from the sun; percent_lit runs from 0 to 100, not 0 to 1"
+    )
+
+    change_setting("-109.2", "109.2")
+    expect run_example(date: "2027-01-22") == refusal(
+      "the lodge's time_zone, America/Phoenix, is over 4 hours from solar time at its longitude, "
+        + "109.2; west is negative"
+    )
+
+    write_file("example/sun.csv", true_moon)
+    expect run_example(date: "2027-01-22") == refusal(
+      "the sun table is over 1 degree from the real sun at 2027-01-23T01:30:00.000Z; "
+        + "it has to give the sun's J2000 place"
+    )
   })
 }

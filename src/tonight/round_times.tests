@@ -26,6 +26,21 @@ test "each rounded slot waits for the one before it" with scenarios {
   })
 }
 
+test "a small group's slots are all rounded, though that leaves gaps" with scenarios {
+  with_example(() => {
+    expect lines_of(run_example("--plan 12 --round 15", guests: 4))[1..] == [
+      "18:30-18:41 M15 showpiece 35 mm (40x)",
+      "18:45-18:56 M33 worthwhile 35 mm (40x)",
+      "19:00-19:11 Almach showpiece 14 mm (100x)",
+      "19:15-19:26 Double Cluster showpiece 35 mm (40x)",
+      "19:30-19:41 M81 worthwhile 35 mm (40x)",
+      "19:45-19:56 Orion Nebula showpiece 35 mm (40x)",
+      "20:00-20:11 Sirius worthwhile 35 mm (40x)",
+      "20:30-20:41 Crab Nebula showpiece 35 mm (40x)",
+    ]
+  })
+}
+
 test "slots that are already at round times stay there" with scenarios {
   with_example(() => {
     options = `--plan 2 --must Almach --must "Double Cluster" --round 10`

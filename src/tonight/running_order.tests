@@ -1,6 +1,9 @@
 // The running order that the command prints with --plan.
 import server/scenarios { CommandResult, write_file }
-import ./main { lines_of, refusal, run_example, text_of, with_example, write_outline }
+import ./main {
+  lines_of, refusal, run_example, move_to_denver_in_november, text_of, with_example, write_catalog,
+  write_outline,
+}
 
 const running_order: Str = embed "../../test/plan.out"
 
@@ -32,6 +35,29 @@ test "a plan fills the evening from its start, and waits for what's still rising
   })
 }
 
+test "a small group is shown everything that isn't a skip" with scenarios {
+  with_example(() => {
+    expect lines_of(run_example("--plan 12", guests: 4)) == [
+      "RUNNING ORDER (8)",
+      "18:30-18:41 M15 showpiece 35 mm (40x)",
+      "18:41-18:52 M33 worthwhile 35 mm (40x)",
+      "18:52-19:03 Almach showpiece 14 mm (100x)",
+      "19:03-19:14 Double Cluster showpiece 35 mm (40x)",
+      "19:14-19:25 M81 worthwhile 35 mm (40x)",
+      "19:25-19:36 Orion Nebula showpiece 35 mm (40x)",
+      "19:51-20:02 Sirius worthwhile 35 mm (40x)",
+      "20:29-20:40 Crab Nebula showpiece 35 mm (40x)",
+    ]
+  })
+}
+
+test "a catalog with no objects gets an empty running order" with scenarios {
+  with_example(() => {
+    write_catalog("")
+    expect lines_of(run_example("--plan 3")) == ["RUNNING ORDER (0)"]
+  })
+}
+
 test "a session that's too short gets an empty running order" with scenarios {
   with_example(() => {
     expect lines_of(run_example("--plan 5 --must Almach", to: "18:45")) == [
@@ -53,6 +79,23 @@ test "a break may span midnight" with scenarios {
       "00:10-00:33 Double Cluster showpiece 35 mm (40x)",
       "00:33-00:56 Sirius showpiece 35 mm (40x)",
     ]
+  })
+}
+
+test "as the clocks go back, slots name their zone, and a break is the earlier one" with scenarios {
+  with_example(() => {
+    move_to_denver_in_november()
+    options = `--plan 2 --must Almach --must "Double Cluster"`
+    expect lines_of(run_example(options, date: "2027-11-07", from: "01:45", to: "04:00"))[1..] == [
+      "01:45 MDT-01:08 MST Double Cluster showpiece 35 mm (40x)",
+      "01:08 MST-01:31 MST Almach showpiece 14 mm (100x)",
+    ]
+    expect run_example(
+      "{options} --break 01:15-01:30",
+      date: "2027-11-07",
+      from: "01:45",
+      to: "04:00",
+    ) == refusal("the break isn't wholly within the session")
   })
 }
 
@@ -128,6 +171,15 @@ test "a must-see with no room as a showpiece is shown while it's worthwhile" wit
   })
 }
 
+// It's a showpiece from 20:29.
+test "a lowered must-see stays worthwhile, even if it improves during its slot" with scenarios {
+  with_example(() => {
+    answer = run_example(`--plan 1 --must "Crab Nebula" --break 20:50-21:10`, from: "20:20")
+    expect lines_of(answer)[1..]
+      == ["20:20-20:43 Crab Nebula worthwhile 35 mm (40x)", "20:50-21:10 break"]
+  })
+}
+
 test "a lowered must-see has the eyepiece that the worthwhile thresholds give it" with scenarios {
   with_example(() => {
     write_outline("0,0")
@@ -186,6 +238,12 @@ test "a plan that's wrongly asked for is refused" with scenarios {
   })
 }
 
+fn repeat_row(name: Str) {
+  rows = text_of("catalog.csv")
+  row = rows.lines().first_where(line => line.starts_with(name)) else panic("it's listed")
+  write_file("example/catalog.csv", "{rows}{row}\n")
+}
+
 test "a catalog with a repeated row gives a list, but no running order" with scenarios {
   with_example(() => {
     (name, options) = each(
@@ -194,10 +252,18 @@ test "a catalog with a repeated row gives a list, but no running order" with sce
       ("M15", "--plan 3 --must M15"),
       ("Pleiades", "--plan 1"),
     )
-    rows = text_of("catalog.csv")
-    row = rows.lines().first_where(line => line.starts_with(name)) else panic("it's listed")
-    write_file("example/catalog.csv", "{rows}{row}\n")
+    repeat_row(name)
     expect run_example(options) == refusal("more than one row of the catalog is named \"{name}\"")
     expect run_example().stdout.count("\n{name} ") == 2
+  })
+}
+
+test "too many must-sees are refused before a repeated row, and other faults after" with scenarios {
+  with_example(() => {
+    repeat_row("Almach")
+    expect run_example("--plan 1 --must Sirius --must M15")
+      == refusal("there are more must-sees than a plan of 1 can hold")
+    expect run_example(each("--plan 3 --must Saturn", "--plan 3 --break 21:20-21:40"))
+      == refusal(`more than one row of the catalog is named "Almach"`)
   })
 }

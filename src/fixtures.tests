@@ -7,7 +7,7 @@ import ./lodge { Guests, Lodge, Pace, Standard, Thresholds }
 import ./sphere { Equatorial, Location }
 import ./almanac { MoonRow, MoonTable, Percent, SunRow, SunTable }
 import ./angles { Declination, RightAscension }
-import ./horizon { Point }
+import ./horizon { Horizon, Point }
 import ./night { Night, Session }
 import ./optics { Eyepiece, Framing, Telescope }
 
@@ -68,6 +68,37 @@ pub fn on_equator(kind: Str, risen: F64, looks: Str) -> SkyObject {
   listed("X,{kind},{risen_by(risen)},0,{looks}")
 }
 
+// Returns the position at this declination whose right ascension is `risen_by(degrees)`.
+pub fn risen_to(degrees: F64, dec: F64 = 0.0) -> Equatorial {
+  Equatorial { ra: risen_by(degrees).degrees, dec }
+}
+
+// A made-up row for both the sun table and the moon table.
+pub data SkyRow { time: Moment, sun: Equatorial, moon: Equatorial, percent_lit: Percent }
+
+// Fails just as `Night.new` does.
+pub fn night_from(
+  rows: [SkyRow],
+  session: Session,
+  site: Lodge = equator_lodge,
+  outline: Horizon = level_outline,
+) -> Night {
+  sun = rows.map(row => SunRow { time: row.time, ra: ra_of(row.sun), dec: dec_of(row.sun) })
+  moon = rows.map(row => MoonRow {
+    time: row.time,
+    ra: ra_of(row.moon),
+    dec: dec_of(row.moon),
+    percent_lit: row.percent_lit,
+  })
+
+  Night(site, outline, SunTable(sun), MoonTable(moon), session)
+}
+
+const level_outline = Horizon([Point { azimuth: 0.0, altitude: 0.0 }])
+
+fn ra_of(at: Equatorial) -> RightAscension { RightAscension { degrees: at.ra.floor_mod(360.0) } }
+fn dec_of(at: Equatorial) -> Declination { Declination { degrees: at.dec } }
+
 // About the least that a moon may be lit when it's far from the sun.
 pub const barely_lit = 1.000001
 
@@ -83,17 +114,12 @@ pub data Scene {
 }
 
 pub fn Scene.night(self) -> Night {
-  (times, dec) = ([start, start + 24h], Declination { degrees: 0.0 })
-  sun = times.map(time => SunRow { time, ra: risen_by(@sun_risen), dec })
-  moon =
-    times.map(time => MoonRow { time, ra: risen_by(@moon_risen), dec, percent_lit: @percent_lit })
-  session = Session { start, end: start + 1m * @minutes, guests: @guests }
-  Night(
+  (sun, moon) = (risen_to(@sun_risen), risen_to(@moon_risen))
+  night_from(
+    [start, start + 24h].map(time => SkyRow { time, sun, moon, percent_lit: @percent_lit }),
+    Session { start, end: start + 1m * @minutes, guests: @guests },
     @lodge,
     horizon.parse("azimuth,altitude\n{@ridges}"),
-    SunTable(sun),
-    MoonTable(moon),
-    session,
   )
 }
 

@@ -1,7 +1,6 @@
 import random
-import ./almanac { MoonRow, Percent, SunRow }
-import ./angles { Declination, RightAscension }
-import ./fixtures { Scene, between, equator_lodge, on_equator, start }
+import ./almanac { Percent }
+import ./fixtures { Scene, SkyRow, between, night_from, on_equator, start }
 
 test "a track runs from the session's first minute to its last" {
   track = Scene {}.night().track(on_equator("star", 20.0, "1,,"))
@@ -50,21 +49,12 @@ fn degrees_apart(a: Equatorial, b: Equatorial) -> F64 {
 // In two hours, the moon moves a degree east from `moon`, and its lit part changes evenly. Returns
 // what the guide is told if the session is refused.
 fn refusal_of(sun: Equatorial, moon: Equatorial, lit: (Percent, Percent)) -> Text? {
-  end = start + 2h
-  (ra, dec) = (RightAscension { degrees: sun.ra }, Declination { degrees: sun.dec })
-  sun_rows = [start, end].map(time => SunRow { time, ra, dec })
-  moon_rows = [(start, 0.0, lit.0), (end, 1.0, lit.1)].map(((time, moved, percent_lit)) => MoonRow {
-    time,
-    ra: RightAscension { degrees: (moon.ra + moved).floor_mod(360.0) },
-    dec: Declination { degrees: moon.dec },
-    percent_lit,
-  })
-
-  (flat, session) = (horizon.parse("azimuth,altitude\n0,0"), Session { start, end, guests: 1 })
-  _ = Night(equator_lodge, flat, SunTable(sun_rows), MoonTable(moon_rows), session) catch e {
-    return "{e}"
-  }
-
+  (end, later_moon) = (start + 2h, Equatorial { ..moon, ra: moon.ra + 1.0 })
+  rows = [
+    SkyRow { time: start, sun, moon, percent_lit: lit.0 },
+    SkyRow { time: end, sun, moon: later_moon, percent_lit: lit.1 },
+  ]
+  _ = night_from(rows, Session { start, end, guests: 1 }) catch e { return "{e}" }
   none
 }
 

@@ -3,11 +3,11 @@
 // takes from the library is the sky's glow, which light.tests compares with published figures.
 import math
 import random
-import ./almanac { MoonRow, MoonTable, SunRow, SunTable }
+import ./almanac
 import ./angles { Declination, RightAscension }
 import ./catalog { Kind, SkyObject }
 import ./conditions { Condition }
-import ./fixtures { between, clockwise, ridge_height }
+import ./fixtures { SkyRow, between, clockwise, night_from, ridge_height }
 import ./horizon { Horizon, Point }
 import ./light { Sky }
 import ./lodge { Guests, Lodge, Pace, Standard, Thresholds }
@@ -133,18 +133,11 @@ data Verdict {
 
 fn Trial.night(self) -> Night {
   end = start + 1m * minutes
-  moon = [(start, @moon, @percent_lit), (end, @later_moon, @later_percent_lit)].map(
-    ((time, at, percent_lit)) => MoonRow {
-      time,
-      ra: RightAscension { degrees: at.ra.floor_mod(360.0) },
-      dec: Declination { degrees: at.dec },
-      percent_lit,
-    }
-  )
-  (ra, dec) = (RightAscension { degrees: @sun.ra }, Declination { degrees: @sun.dec })
-  sun = [start, end].map(time => SunRow { time, ra, dec })
-  session = Session { start, end, guests: @guests }
-  Night(@site, Horizon(@ridges), SunTable(sun), MoonTable(moon), session)
+  rows = [
+    SkyRow { time: start, sun: @sun, moon: @moon, percent_lit: @percent_lit },
+    SkyRow { time: end, sun: @sun, moon: @later_moon, percent_lit: @later_percent_lit },
+  ]
+  night_from(rows, Session { start, end, guests: @guests }, @site, Horizon(@ridges))
 }
 
 fn Trial.library_verdict(self) -> Verdict {

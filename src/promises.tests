@@ -2,15 +2,15 @@
 // This covers the geometry that the proofs take as given, and the time between samples.
 import random
 import zone
-import ./almanac { MoonRow, MoonTable, SunRow, SunTable }
-import ./angles { Declination, RightAscension }
+import ./angles { Declination }
 import ./catalog { SkyObject }
 import ./fixtures {
-  Scene, barely_lit, between, equator_lodge, on_equator, ridge_height, risen_by, start,
+  Scene, SkyRow, barely_lit, between, equator_lodge, night_from, on_equator, ridge_height, risen_by,
+  risen_to, start,
 }
 import ./horizon { Horizon, Point }
 import ./lodge { Guests, Lodge }
-import ./night { Night, Session }
+import ./night { Session }
 import ./rating { Assessment, Rating, assess }
 import ./report
 import ./sphere { Horizontal, Location }
@@ -71,26 +71,17 @@ fn evening_among_cliffs(seed: Int) -> Evening {
   Evening { ..plain, ridges, object }
 }
 
+// The moon moves 13 degrees east in the day between the two rows.
 fn Evening.assess(self, percent_lit: F64, next_day_percent_lit: F64) -> Assessment {
-  sun = [start, start + 24h].map(time => SunRow {
-    time,
-    ra: risen_by(@sun_risen),
-    dec: Declination { degrees: 0.0 },
-  })
-
-  dec = Declination { degrees: @moon_dec }
-  moon = [
-    MoonRow { time: start, ra: risen_by(@moon_risen), dec, percent_lit },
-    MoonRow {
-      time: start + 24h,
-      ra: risen_by(@moon_risen - 13.0),
-      dec,
-      percent_lit: next_day_percent_lit,
-    },
+  sun = risen_to(@sun_risen)
+  (moon, later_moon) = (risen_to(@moon_risen, @moon_dec), risen_to(@moon_risen - 13.0, @moon_dec))
+  rows = [
+    SkyRow { time: start, sun, moon, percent_lit },
+    SkyRow { time: start + 24h, sun, moon: later_moon, percent_lit: next_day_percent_lit },
   ]
   site = Lodge { ..equator_lodge, location: Location { latitude: @latitude, longitude: 0.0 } }
   session = Session { start, end: start + 2h, guests: @guests }
-  assess(Night(site, Horizon(@ridges), SunTable(sun), MoonTable(moon), session), @object)
+  assess(night_from(rows, session, site, Horizon(@ridges)), @object)
 }
 
 // The next three use the textbook's spherical triangles, and none of the library's code.

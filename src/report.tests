@@ -1,9 +1,8 @@
 import random
-import ./fixtures { Scene, on_equator }
+import ./fixtures { Scene, SkyRow, night_from, on_equator }
 import ./lodge
 import ./request { Break, PlanRequest }
-import ./almanac
-import ./horizon
+import ./sphere { Equatorial }
 
 fn reason(kind: Str, risen: F64, looks: Str, scene: Scene = Scene {}) -> Text? {
   (night, object) = (scene.night(), on_equator(kind, risen, looks))
@@ -108,8 +107,10 @@ test "objects are listed by rating, and then by how soon they're lost" {
     """
 }
 
+// A star at declination 40 passes behind one spire on each side of north.
+const spires = "343.99,0\n344,80\n344.01,0\n0,0\n5.99,0\n6,80\n6.01,0"
+
 test "every window is printed, and it's the last that sets an object's place" {
-  spires = "343.99,0\n344,80\n344.01,0\n0,0\n5.99,0\n6,80\n6.01,0"
   objects = [
     fixtures.listed("Thrice,star,{fixtures.risen_by(75.0)},40,1,,"),
     fixtures.listed("Tied,star,{fixtures.risen_by(40.0)},0,1,,"),
@@ -135,7 +136,7 @@ test "a time has seconds, or its zone, only if it would mislead without them" {
 }
 
 fn plan_among_spires(break_from: Duration, break_to: Duration) -> Text {
-  night = Scene { ridges: "343.99,0\n344,80\n344.01,0\n0,0\n5.99,0\n6,80\n6.01,0" }.night()
+  night = Scene { ridges: spires }.night()
   objects = [
     fixtures.listed("Twice,star,{fixtures.risen_by(75.0)},40,1,,"),
     fixtures.listed("Rising,star,{fixtures.risen_by(-5.0)},0,1,,"),
@@ -169,11 +170,14 @@ test "the break has its line even if no slot follows it" {
   )
 }
 
-fn night_of(session: Session) -> Night {
-  rows = List.filled_by(4, day => "{session.start + 24h * day},0h,0,50\n").join("")
-  table_text = "time,ra,dec,percent_lit\n{rows}"
-  (sun, moon) = (almanac.parse_sun(table_text), almanac.parse_moon(table_text))
-  Night(fixtures.equator_lodge, horizon.parse("azimuth,altitude\n0,0"), sun, moon, session)
+// The rows cover three days.
+fn heading_of(session: Session, clock: Zone) -> Text {
+  place = Equatorial { ra: 0.0, dec: 0.0 }
+  rows = List.filled_by(4, day => {
+    SkyRow { time: session.start + 24h * day, sun: place, moon: place, percent_lit: 50.0 }
+  })
+
+  heading(night_from(rows, session), clock)
 }
 
 test "a session ends at the first time from its start that its heading could mean" {
@@ -184,7 +188,7 @@ test "a session ends at the first time from its start that its heading could mea
     eve = fixtures.moment(["2027-03-13T00:00:00Z", "2027-11-06T00:00:00Z"][rng.below(2)])
     start = eve + 15m * rng.below(48 * 4)
     length = 15m * if rng.below(2) == 0 { 24 * 4 - 5 + rng.below(10) } else { rng.below(50 * 4) }
-    text = heading(night_of(Session { start, end: start + length, guests: 1 }), denver)
+    text = heading_of(Session { start, end: start + length, guests: 1 }, denver)
     meant = List.filled_by(50 * 4, quarter => start + 15m * quarter).first_where(time => {
       ["%H:%M %Z", "%a %-d %b %Y, %H:%M %Z"].any(
         form => text.contains(" to {denver.format(form, time)}\n")

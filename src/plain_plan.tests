@@ -11,7 +11,8 @@ import ./runs { Run }
 import ./lodge
 import ./optics
 
-data Evening {
+// A drawn evening and request, with the plain version of each rule as a method.
+data PlainPlanner {
   night: Night,
   objects: List<SkyObject>,  // Each is named for its row.
   assessments: List<Assessment>,
@@ -32,11 +33,23 @@ const strict_lodge = lodge_with(lodge.Standard {
   framing: optics.Framing { ..fixtures.framing, min_apparent_size_arcmin: 100.0 },
 })
 
-// Towers break up the windows, so that objects compete for the same minutes. In the last few
-// hundred evenings they're all sinking, so that many are showpieces only at first.
-fn draw(seed: Int) -> Evening {
-  (least_risen, most_risen) = if seed < 2_000 { (0.0, 160.0) } else { (130.0, 148.0) }
-  var rng = random.new(seed), ridges = ""
+// What to draw an evening from. The objects start between these many degrees past their rising.
+data Recipe { seed: Int, least_risen: F64, most_risen: F64 }
+
+fn recipes() -> List<Recipe> {
+  anywhere = List.filled_by(2_000, seed => Recipe { seed, least_risen: 0.0, most_risen: 160.0 })
+
+  // Many of these objects are showpieces only at first, so must-sees have to be lowered.
+  sinking = List.filled_by(500, i => {
+    Recipe { seed: anywhere.size + i, least_risen: 130.0, most_risen: 148.0 }
+  })
+
+  anywhere + sinking
+}
+
+// Towers break up the windows, so that objects compete for the same minutes.
+fn draw(recipe: Recipe) -> PlainPlanner {
+  var rng = random.new(recipe.seed), ridges = ""
   for sector in 0..18 {
     (foot, width) = (F64(sector) * 20.0, between(edit rng, 0.1, 17.0))
     ridges.add("{foot},0\n{foot + 0.01},85\n{foot + width},85\n{foot + width + 0.01},0\n")
@@ -47,7 +60,8 @@ fn draw(seed: Int) -> Evening {
   night = scene.night()
   objects = List.filled_by(6 + rng.below(10), row => {
     (kind, size) = [("star", ""), ("cluster", "10"), ("planet", "1")][rng.below(3)]
-    (ra, dec) = (risen_by(between(edit rng, least_risen, most_risen)), rng.below(100) - 50)
+    ra = risen_by(between(edit rng, recipe.least_risen, recipe.most_risen))
+    dec = rng.below(100) - 50
     listed("{row},{kind},{ra},{dec},{[1, 1, 9][rng.below(3)]},{size},")
   })
 
@@ -69,10 +83,10 @@ fn draw(seed: Int) -> Evening {
 
   assessments = objects.map(object => rating.assess(night, object))
   lenient = Scene { ..scene, lodge: lodge_with(strict_lodge.thresholds.worthwhile) }.night()
-  Evening { night, objects, assessments, wanted, lenient }
+  PlainPlanner { night, objects, assessments, wanted, lenient }
 }
 
-fn Evening.allows(self, row: Int, start: Int) -> Bool {
+fn PlainPlanner.allows(self, row: Int, start: Int) -> Bool {
   (session, end) = (@night.session, start + @night.minutes_needed())
   if @wanted.break_time is some(pause) {
     if max(session.time_of(start), pause.start) < min(session.time_of(end), pause.end) {
@@ -83,12 +97,12 @@ fn Evening.allows(self, row: Int, start: Int) -> Bool {
   @assessments[row].windows.any(window => window.first <= start and end <= window.last)
 }
 
-fn Evening.fit(self, rows: [Int], from: Int) -> Bool {
+fn PlainPlanner.fit(self, rows: [Int], from: Int) -> Bool {
   rows.is_empty() or rows.any(row => @start_as_first(row, rows, from) is not none)
 }
 
 // Returns the row's earliest start, if the others fit after it. A later one would leave them less.
-fn Evening.start_as_first(self, row: Int, rows: [Int], from: Int) -> Int? {
+fn PlainPlanner.start_as_first(self, row: Int, rows: [Int], from: Int) -> Int? {
   for start in from..@night.session.minutes() {
     if not @allows(row, start) { continue }
     others = rows.filter(other => other != row)
@@ -99,7 +113,7 @@ fn Evening.start_as_first(self, row: Int, rows: [Int], from: Int) -> Int? {
 }
 
 // A must-see that's lowered has its assessment replaced.
-fn Evening.choose(edit self) -> List<Int> {
+fn PlainPlanner.choose(edit self) -> List<Int> {
   var chosen = List<Int>()
   for row in @wanted.must_see.filter_map(name => name.to_int()) {
     if @assessments[row].rating == :showpiece and not @fit(chosen + [row], 0) {
@@ -116,7 +130,7 @@ fn Evening.choose(edit self) -> List<Int> {
   chosen
 }
 
-fn Evening.next_choice(self, chosen: [Int]) -> Int? {
+fn PlainPlanner.next_choice(self, chosen: [Int]) -> Int? {
   for fewest in 0..=chosen.size {
     for grade in [rating.Rating.showpiece, :worthwhile] {
       for row, object in @objects {
@@ -130,7 +144,7 @@ fn Evening.next_choice(self, chosen: [Int]) -> Int? {
   none
 }
 
-fn Evening.peak(self, row: Int) -> Int {
+fn PlainPlanner.peak(self, row: Int) -> Int {
   altitudes = @night.track(@objects[row]).map(sample => sample.direction.altitude)
   var highest = 0
   for minute, altitude in altitudes {
@@ -141,7 +155,7 @@ fn Evening.peak(self, row: Int) -> Int {
 }
 
 // Returns each slot's row, start and end.
-fn Evening.slots(self, rows: [Int], from: Int) -> List<(Int, Int, Int)> {
+fn PlainPlanner.slots(self, rows: [Int], from: Int) -> List<(Int, Int, Int)> {
   options = rows.filter_map(row => (try @start_as_first(row, rows, from), @peak(row), row))
   (start, _, first) = options.min() else return []
   end = start + @night.minutes_needed()
@@ -155,21 +169,21 @@ fn is_lowered(assessment: Assessment) -> Bool {
 test "a plan is the one that trying every order gives" {
   set_time_limit(120s)
   var full = 0, crowded_out = 0, in_later_window = 0, lowered = 0, lowered_in_vain = 0
-  for seed in 0..2_500 {
-    var evening = draw(seed)
-    made = plan.make(evening.night, evening.objects, evening.wanted)
-    chosen = evening.choose()
+  for recipe in recipes() {
+    var plain = draw(recipe)
+    made = plan.make(plain.night, plain.objects, plain.wanted)
+    chosen = plain.choose()
     slots = made.slots.map(slot => (Int(slot.row), Int(slot.time.first), Int(slot.time.last)))
-    expect (seed, slots) == (seed, evening.slots(chosen, 0))
+    expect (recipe, slots) == (recipe, plain.slots(chosen, 0))
     expect made.left_out.map(missed => "{missed.row}")
-      == evening.wanted.must_see.filter(name => not chosen.any(row => "{row}" == name))
-    expect made.slots.all(slot => slot.assessment == evening.assessments[slot.row])
-    expect made.left_out.all(missed => missed.assessment == evening.assessments[missed.row])
+      == plain.wanted.must_see.filter(name => not chosen.any(row => "{row}" == name))
+    expect made.slots.all(slot => slot.assessment == plain.assessments[slot.row])
+    expect made.left_out.all(missed => missed.assessment == plain.assessments[missed.row])
 
     lowered += made.slots.count(slot => is_lowered(slot.assessment))
     lowered_in_vain += made.left_out.count(missed => is_lowered(missed.assessment))
-    if slots.size == evening.wanted.max_objects { full += 1 }
-    crowded_out += made.left_out.count(missed => evening.fit([missed.row], 0))
+    if slots.size == plain.wanted.max_objects { full += 1 }
+    crowded_out += made.left_out.count(missed => plain.fit([missed.row], 0))
     in_later_window += made.slots.count(slot => slot.time.first > slot.assessment.windows[0].last)
   }
 
@@ -179,7 +193,7 @@ test "a plan is the one that trying every order gives" {
 }
 
 // Returns whether these slots could go in this order, with none earlier than it is now.
-fn Evening.fit_in_order(self, slots: [Slot], from: Int) -> Bool {
+fn PlainPlanner.fit_in_order(self, slots: [Slot], from: Int) -> Bool {
   slot = slots.first() else return true
   for start in max(from, slot.time.first)..@night.session.minutes() {
     if @allows(slot.row, start) {
@@ -198,7 +212,7 @@ fn next_round_times(slots: [Slot], from: Int, step: Int) -> List<Int> {
 }
 
 // Gives each slot the first start that works, preferring a round one.
-fn Evening.safe_round_times(self, slots: [Slot], from: Int, step: Int) -> List<Int> {
+fn PlainPlanner.safe_round_times(self, slots: [Slot], from: Int, step: Int) -> List<Int> {
   slot = slots.first() else return []
   options = List
     .filled_by(@night.session.minutes(), minute => minute)
@@ -211,23 +225,23 @@ fn Evening.safe_round_times(self, slots: [Slot], from: Int, step: Int) -> List<I
 test "slots take their next round times if those all work, and nothing else in a plan changes" {
   set_time_limit(120s)
   var plainly_moved = 0, moved_further = 0, not_all_round = 0
-  for seed in 0..2_500 {
-    var evening = draw(seed)
-    step = [5, 10, 15][seed % 3]
-    before = plan.make(evening.night, evening.objects, evening.wanted)
-    for slot in before.slots { evening.assessments[slot.row] = slot.assessment }
+  for recipe in recipes() {
+    var plain = draw(recipe)
+    step = [5, 10, 15][recipe.seed % 3]
+    before = plan.make(plain.night, plain.objects, plain.wanted)
+    for slot in before.slots { plain.assessments[slot.row] = slot.assessment }
     next = next_round_times(before.slots, 0, step)
     all_work =
-      List.filled_by(next.size, i => i).all(i => evening.allows(before.slots[i].row, next[i]))
-    starts = if all_work { next } else { evening.safe_round_times(before.slots, 0, step) }
+      List.filled_by(next.size, i => i).all(i => plain.allows(before.slots[i].row, next[i]))
+    starts = if all_work { next } else { plain.safe_round_times(before.slots, 0, step) }
     slots = List.filled_by(starts.size, i => {
       time = Run { first: starts[i], last: starts[i] + before.slots[i].time.minutes() }
       Slot { ..before.slots[i], time }
     })
 
-    wanted = PlanRequest { ..evening.wanted, round_to: step }
-    expect (seed, plan.make(evening.night, evening.objects, wanted))
-      == (seed, Plan { ..before, slots })
+    wanted = PlanRequest { ..plain.wanted, round_to: step }
+    expect (recipe, plan.make(plain.night, plain.objects, wanted))
+      == (recipe, Plan { ..before, slots })
 
     if all_work {
       if slots != before.slots { plainly_moved += 1 }

@@ -95,13 +95,12 @@ pub data Sample {
 pub fn Sample.moonless_glow(self) -> F64 { @night_glow + @twilight_glow }
 pub fn Sample.total_glow(self) -> F64 { @moonless_glow() + @moon_glow }
 
-// Some part of the object is at this azimuth.
+// Some part of the object is at this azimuth. With `returns`, this has an answer even if the width
+// couldn't be calculated, so the claims that use it needn't assume that it can be.
 pub spec fn Sample.spans(self, azimuth: Bearing, object: SkyObject) -> Bool {
-  horizon.is_within(
-    azimuth,
-    @direction.azimuth,
-    @direction.half_width((object.size else 0.0) / 120.0),
-  )
+  if @direction.half_width((object.size else 0.0) / 120.0) returns reach {
+    horizon.is_within(azimuth, @direction.azimuth, reach)
+  }
 }
 
 // Nothing on the outline under any part of the object is higher than this sample's ridge.

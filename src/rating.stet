@@ -1,4 +1,4 @@
-// Rates an object for a night. This is the library's main entry point.
+// Rates an object for a night.
 import ./catalog { SkyObject }
 import ./conditions { Condition, Criteria }
 import ./horizon { Horizon }
@@ -54,66 +54,10 @@ pub fn criteria_missed(night: Night, object: SkyObject, rating: Rating) -> Crite
 
 pub fn assess(night: Night, object: SkyObject) -> Assessment {
   spec samples = night.track(object)
-  spec pace = night.lodge.pace
 
-  // Every sampled minute of a window meets all the conditions.
-  claim every window in result.windows {
-    is_clear(criteria_for(night, object, result.rating), samples, window.first, window.last)
-  }
-
-  // It keeps the guide's own thresholds for the rating, through the eyepiece that's named.
-  claim (result.eyepiece is none) == (result.rating == :skip)
-  claim if result.eyepiece is some(eyepiece) {
-    every window in result.windows {
-      every minute in window.first..=window.last {
-        rules_for(night, object, result.rating).are_kept(eyepiece, samples[minute])
-      }
-    }
-  }
-
-  // That eyepiece is one that the lodge owns, and the best of them for the rating.
-  claim if result.eyepiece is some(eyepiece) {
-    framing = rules_for(night, object, result.rating).standard.framing
-    rules.is_best_fit(:fits(eyepiece), object, night.lodge.telescope, framing)
-  }
-
-  // Whatever the thresholds are, the object is never behind a ridge or the moon, and the sun is a
-  // degree down.
-  claim every window in result.windows {
-    every minute in window.first..=window.last { is_safe(samples[minute]) }
-  }
-
-  // Its lowest point clears the guide's outline at every azimuth that it spans.
-  claim every window in result.windows {
-    every minute in window.first..=window.last {
-      is_in_the_open(samples[minute], night.horizon, rules_for(night, object, result.rating))
-    }
-  }
-
-  // No guest is at the eyepiece while the sun could be in view, in any direction.
-  claim every window in result.windows {
-    every minute in window.first..=window.last {
-      hides_the_sun(night.horizon, night.lights[minute].sun_altitude)
-    }
-  }
-
-  // There's time to set up, and then for every guest's turn.
-  claim every window in result.windows {
-    (window.last - window.first - pace.setup_minutes) * 60
-      >= Int(night.session.guests) * pace.seconds_per_guest
-  }
-
-  // Every stretch that's long enough is reported, at its full length, in order and once.
-  claim misses_nothing(
-    result.windows,
-    criteria_for(night, object, result.rating),
-    samples,
-    night.minutes_needed(),
-  )
-  claim runs.are_in_order(result.windows)
+  claim result.keeps_its_promises(night, object, samples)
 
   // The object gets the best rating for which it has a window.
-  claim result.windows.is_empty() == (result.rating == :skip)
   claim result.rating == earned(night, object, samples)
 
   // Anything less than a showpiece is told what really keeps it from the next rating up.
@@ -140,87 +84,114 @@ pub fn assess(night: Night, object: SkyObject) -> Assessment {
     )
   }
 
-  (track, minutes) = (night.track(object), night.minutes_needed())
-  showpiece = criteria_for(night, object, :showpiece)
-  shortfall = match sift(showpiece, track, minutes) {
-    :windows(windows) => {
-      proof clear_windows_keep_the_rules(showpiece, track, windows)
-      proof clear_windows_hide_the_sun(showpiece, night, track, windows)
-      proof clear_windows_are_in_the_open(
-        showpiece,
-        rules_for(night, object, :showpiece),
-        night.horizon,
-        samples,
-        windows,
-      )
-      return Assessment { rating: :showpiece, eyepiece: showpiece.eyepiece(), windows }
-    }
+  track = night.track(object)
+  shortfall = match try_for(:showpiece, night, object, track) {
+    :earned(assessment) => return assessment
     :limited(limit) => limit
   }
 
-  worthwhile = criteria_for(night, object, :worthwhile)
-  match sift(worthwhile, track, minutes) {
-    :windows(windows) => {
-      proof clear_windows_keep_the_rules(worthwhile, track, windows)
-      proof clear_windows_hide_the_sun(worthwhile, night, track, windows)
-
-      // As for a showpiece, clearing each sample's ridge clears all of the outline under it.
-      proof clear_windows_are_in_the_open(
-        worthwhile,
-        rules_for(night, object, :worthwhile),
-        night.horizon,
-        samples,
-        windows,
-      )
-      Assessment { rating: :worthwhile, eyepiece: worthwhile.eyepiece(), windows, limit: shortfall }
-    }
+  match try_for(:worthwhile, night, object, track, shortfall) {
+    :earned(assessment) => assessment
     :limited(limit) => Assessment { rating: :skip, limit }
   }
 }
 
 // Holds a showpiece only to the worthwhile thresholds, which may give it more time.
 pub fn as_worthwhile(night: Night, showpiece: SkyObject) -> Assessment {
-  spec samples = night.track(showpiece)
-  spec wanted = rules_for(night, showpiece, :worthwhile)
-
-  // These say what `assess` does of an object that's only worthwhile.
   claim result.rating == :worthwhile
-  claim result.eyepiece is some(eyepiece)
-    and rules.is_best_fit(
-      :fits(eyepiece),
-      showpiece,
-      night.lodge.telescope,
-      wanted.standard.framing,
-    )
+  claim result.keeps_its_promises(night, showpiece, night.track(showpiece))
 
-  claim if result.eyepiece is some(eyepiece) {
-    every window in result.windows {
-      every minute in window.first..=window.last { wanted.are_kept(eyepiece, samples[minute]) }
-    }
-  }
-
-  claim every window in result.windows {
-    every minute in window.first..=window.last {
-      is_safe(samples[minute])
-        and is_in_the_open(samples[minute], night.horizon, wanted)
-        and hides_the_sun(night.horizon, night.lights[minute].sun_altitude)
-    }
-  }
-
-  claim misses_nothing(
-    result.windows,
-    criteria_for(night, showpiece, :worthwhile),
-    samples,
-    night.minutes_needed(),
-  )
-
-  (criteria, track) = (criteria_for(night, showpiece, :worthwhile), night.track(showpiece))
-  :windows(windows) = sift(criteria, track, night.minutes_needed())
+  :earned(assessment) = try_for(:worthwhile, night, showpiece, night.track(showpiece))
     else panic("a showpiece can't ask for less than worthwhile does")
-  proof clear_windows_keep_the_rules(criteria, track, windows)
-  proof clear_windows_hide_the_sun(criteria, night, track, windows)
-  proof clear_windows_are_in_the_open(criteria, wanted, night.horizon, track, windows)
-  Assessment { rating: :worthwhile, eyepiece: criteria.eyepiece(), windows }
+  assessment
+}
+
+type Attempt = earned(Assessment) | limited(Limit)
+
+// Holds the object to the thresholds of one rating. `shortfall` is what kept it from the rating
+// above. The track is passed in because it's costly, and serves for both ratings.
+fn try_for(
+  rating: Rating,
+  night: Night,
+  object: SkyObject,
+  track: [Sample],
+  take shortfall: Limit? = none,
+) -> Attempt {
+  proved require rating != :skip,
+    night.track(object) returns _,
+    identical(track, night.track(object))
+
+  claim if result is :earned(assessment) {
+    assessment.rating == rating and assessment.keeps_its_promises(night, object, track)
+  }
+
+  criteria = criteria_for(night, object, rating)
+  match sift(criteria, track, night.minutes_needed()) {
+    :windows(windows) => {
+      proof clear_windows_keep_the_rules(criteria, track, windows)
+      proof clear_windows_hide_the_sun(criteria, night, track, windows)
+      proof clear_windows_are_in_the_open(
+        criteria,
+        rules_for(night, object, rating),
+        night.horizon,
+        track,
+        windows,
+      )
+      :earned(Assessment { rating, eyepiece: criteria.eyepiece(), windows, limit: shortfall })
+    }
+    :limited(limit) => :limited(limit)
+  }
+}
+
+// What every assessment promises of its eyepiece and windows, whether it's listed or lowered.
+pub spec fn Assessment.keeps_its_promises(
+  self,
+  night: Night,
+  object: SkyObject,
+  track: [Sample],
+) -> Bool {
+  opaque
+  (criteria, wanted) = (criteria_for(night, object, @rating), rules_for(night, object, @rating))
+
+  // Only a skip has no eyepiece, and no window.
+  (@eyepiece is none) == (@rating == :skip)
+    and @windows.is_empty() == (@rating == :skip)
+    // The eyepiece is one that the lodge owns, and the best of them for the rating.
+    and (if @eyepiece is some(eyepiece) {
+      rules.is_best_fit(:fits(eyepiece), object, night.lodge.telescope, wanted.standard.framing)
+    })
+    // Every sampled minute of a window meets all the conditions, and the whole group has time.
+    and (every window in @windows {
+      is_clear(criteria, track, window.first, window.last)
+        and has_time_for_the_group(window, night)
+        and every minute in window.first..=window.last {
+          @eyepiece is some(eyepiece) and is_fit_to_show(night, wanted, eyepiece, track, minute)
+        }
+    })
+    // Every stretch that's long enough is reported, at its full length, in order and once.
+    and misses_nothing(@windows, criteria, track, night.minutes_needed())
+    and runs.are_in_order(@windows)
+}
+
+// There's time to set up, and then for every guest's turn.
+pub spec fn has_time_for_the_group(time: Run, night: Night) -> Bool {
+  (time.last - time.first - night.lodge.pace.setup_minutes) * 60
+    >= Int(night.session.guests) * night.lodge.pace.seconds_per_guest
+}
+
+pub spec fn is_fit_to_show(
+  night: Night,
+  wanted: Rules,
+  eyepiece: Eyepiece,
+  track: [Sample],
+  minute: Int,
+) -> Bool {
+  0 <= minute < min(track.size, night.lights.size)
+    // The object keeps the guide's own thresholds for the rating, through this eyepiece.
+    and wanted.are_kept(eyepiece, track[minute])
+    and is_safe(track[minute])
+    and is_in_the_open(track[minute], night.horizon, wanted)
+    and hides_the_sun(night.horizon, night.lights[minute].sun_altitude)
 }
 
 pub spec fn rules_for(night: Night, object: SkyObject, rating: Rating) -> Rules {
@@ -232,6 +203,8 @@ pub spec fn rules_for(night: Night, object: SkyObject, rating: Rating) -> Rules 
   Rules { lodge: night.lodge, lowest_ridge: night.horizon.lowest_altitude, standard, object }
 }
 
+// Whatever the thresholds are, the object isn't behind a ridge or the moon, and the sun is a degree
+// down.
 pub spec fn is_safe(sample: Sample) -> Bool {
   sample.direction.altitude > sample.ridge_altitude
     and sample.direction.altitude > 0.0
@@ -239,6 +212,7 @@ pub spec fn is_safe(sample: Sample) -> Bool {
     and if sample.moon_distance is some(distance) { distance >= 1.0 }
 }
 
+// The object's lowest point clears the guide's outline at every azimuth that it spans.
 pub spec fn is_in_the_open(sample: Sample, outline: Horizon, rules: Rules) -> Bool {
   opaque
   every azimuth: Bearing {
@@ -248,6 +222,7 @@ pub spec fn is_in_the_open(sample: Sample, outline: Horizon, rules: Rules) -> Bo
   }
 }
 
+// The sun couldn't be in view, in any direction.
 pub spec fn hides_the_sun(outline: Horizon, sun_altitude: F64) -> Bool {
   opaque
   every azimuth: Bearing { sun_altitude <= outline.altitude_at(azimuth) - 1.0 }

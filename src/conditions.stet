@@ -56,6 +56,8 @@ pub fn Criteria.eyepiece(self) -> Eyepiece? {
 }
 
 pub fn Criteria.meets(self, condition: Condition, sample: Sample) -> Bool {
+  // This follows from the next claim, but only by way of float arithmetic. The lemma
+  // `clear_windows_keep_the_rules` needs it ready-made, to show that a minute `is_safe`.
   claim if result and condition == :ridge { sample.direction.altitude > sample.ridge_altitude }
 
   // A condition asks for just what the guide's thresholds do, and no more.

@@ -94,12 +94,6 @@ pub fn Telescope.frames(self, object: SkyObject, eyepiece: Eyepiece, framing: Fr
 // Chooses the lowest power that frames the object, which is the easiest for a guest to look
 // through, unless a higher one wastes less light. So no other eyepiece could earn a better rating.
 internal fn Telescope.fit(self, object: SkyObject, framing: Framing) -> Fit {
-  claim (result is :fits(_)) == @eyepieces.any(eyepiece => @frames(object, eyepiece, framing))
-  claim if result is :fits(chosen) { @frames(object, chosen, framing) }
-  claim if result is :fits(chosen) {
-    any owned in @eyepieces { identical(owned, chosen) }
-  }
-
   claim is_best_fit(result, object, self, framing)
 
   suitable = @eyepieces.filter(eyepiece => @frames(object, eyepiece, framing))

@@ -1,4 +1,5 @@
 // Chooses what to show in a session, and puts it in a running order.
+import ./candidates { Candidates }
 import ./catalog { SkyObject }
 import ./night { Night }
 import ./rating { Assessment }
@@ -31,14 +32,11 @@ pub fn make(night: Night, objects: [SkyObject], wanted: PlanRequest) -> Plan {
   spec listed = objects.map(object => rating.assess(night, object))
 
   // An object has its assessment from the list, unless it's a must-see that was lowered.
-  claim if succeeds {
-    every slot in result.slots {
-      slot.row < objects.size
-        and (identical(slot.assessment, listed[slot.row])
-          or (wanted.must_see.has(objects[slot.row].name)
-            and listed[slot.row].rating == :showpiece
-            and identical(slot.assessment, rating.as_worthwhile(night, objects[slot.row]))))
-    }
+  claim if succeeds and wanted.rows_in(objects) returns asked {
+    shown = result.slots.map(slot => slot.row)
+    used = result.assessments(listed)
+    result.goes_by(used)
+      and are_listed_or_lowered(used, listed, night, objects, asked.must_see, shown)
   }
 
   // A slot lies within one of its object's own windows, and is clear of the break.
@@ -51,10 +49,7 @@ pub fn make(night: Night, objects: [SkyObject], wanted: PlanRequest) -> Plan {
 
   // There's time to set up, and then for every guest's turn.
   claim if succeeds {
-    every slot in result.slots {
-      (slot.time.last - slot.time.first - night.lodge.pace.setup_minutes) * 60
-        >= Int(night.session.guests) * night.lodge.pace.seconds_per_guest
-    }
+    every slot in result.slots { rating.has_time_for_the_group(slot.time, night) }
   }
 
   // The telescope is never needed for two objects at once, and no object comes twice.
@@ -101,18 +96,6 @@ pub fn make(night: Night, objects: [SkyObject], wanted: PlanRequest) -> Plan {
     }
   }
 
-  // If it's a showpiece, that goes for all of the time when it's worthwhile.
-  claim if succeeds {
-    every missed in result.left_out {
-      missed.row < objects.size
-        and if listed[missed.row].rating == :showpiece {
-          identical(missed.assessment, rating.as_worthwhile(night, objects[missed.row]))
-        } else {
-          identical(missed.assessment, listed[missed.row])
-        }
-    }
-  }
-
   // The guide is told of just the must-sees that have no slot.
   claim if succeeds and wanted.rows_in(objects) returns asked {
     every row: Size {
@@ -125,18 +108,11 @@ pub fn make(night: Night, objects: [SkyObject], wanted: PlanRequest) -> Plan {
   if wanted.break_time is some(pause) { pause.check_against(night.session) }
   is_round = wanted.round_to.map(step => rounding.round_minutes(night.lodge, night.session, step))
 
-  var assessments = objects.map(object => rating.assess(night, object))
-  var timetable = timetable_for(night, assessments, wanted.break_time)
-  kept = keep_must_sees(
-    night,
-    objects,
-    named.must_see,
-    wanted.break_time,
-    edit assessments,
-    edit timetable,
-  )
-  chosen = add_others(timetable, objects, assessments, named, wanted.max_objects, kept)
-  slots = slots_for(timetable, assessments, sinking_first(night, objects, chosen), is_round)
+  var pool = Candidates(night, objects, wanted.break_time)
+  kept = keep_must_sees(edit pool, named.must_see)
+  chosen = add_others(pool, named, wanted.max_objects, kept)
+  slots =
+    slots_for(pool.timetable, pool.assessments, sinking_first(night, objects, chosen), is_round)
   prove every row in named.omitted { wanted.omit.has(objects[row].name) }
   prove every starts: Arrangement {
     if every slot in slots { places(starts, slot.row) } { places_all(starts, chosen) }
@@ -144,9 +120,9 @@ pub fn make(night: Night, objects: [SkyObject], wanted: PlanRequest) -> Plan {
 
   left_out = named.must_see
     .filter(row => not chosen.has(row))
-    .map(row => LeftOut { row, assessment: assessments[row] })
+    .map(row => LeftOut { row, assessment: pool.assessments[row] })
   made = Plan { slots, break_time: wanted.break_time, left_out }
-  proof plan_gives_back(made, listed, assessments)
+  proof plan_gives_back(made, listed, pool.assessments)
   made
 }
 
@@ -206,89 +182,37 @@ spec fn could_delay_to(turns: [Turn], night: Night, made: Plan) -> Bool {
   }
 }
 
-fn timetable_for(night: Night, assessments: [Assessment], break_time: Break?) -> Timetable {
-  claim is_timetable_for(result, night, assessments, break_time)
-
-  Timetable {
-    minutes: night.session.minutes(),
-    slot_length: night.minutes_needed(),
-    can_start: assessments.map(
-      assessment => possible_starts(night, assessment.windows, break_time)
-    ),
-  }
-}
-
-// Returns whether a slot that starts at each minute would lie within one window, clear of the
-// break.
-fn possible_starts(night: Night, windows: [Run], break_time: Break?) -> List<Bool> {
-  claim result.size == night.session.minutes() + 1
-  claim every start, can in result { can == is_slot(night, windows, break_time, start) }
-
-  (session, length) = (night.session, night.minutes_needed())
-  var can_start = List.filled(session.minutes() + 1, false)
-  for window in windows {
-    for start in window.first..window.last - length + 1 {
-      can_start[start] =
-        is_clear_of(break_time, session.time_of(start), session.time_of(start + length))
-    }
-  }
-
-  can_start
-}
-
-fn is_clear_of(break_time: Break?, start: Moment, end: Moment) -> Bool {
-  pause = break_time else return true
-  end <= pause.start or pause.end <= start
-}
-
 // Returns the must-sees that fit together. A showpiece that doesn't fit is lowered to worthwhile,
-// in its assessment and in the timetable, and tried again.
-fn keep_must_sees(
-  night: Night,
-  objects: [SkyObject],
-  must_see: [Size],
-  break_time: Break?,
-  edit assessments: List<Assessment>,
-  edit timetable: Timetable,
-) -> List<Size> {
-  proved require are_distinct(must_see), is_timetable_for(timetable, night, assessments, break_time)
+// and tried again.
+fn keep_must_sees(edit pool: Candidates, must_see: [Size]) -> List<Size> {
+  proved require are_distinct(must_see)
 
-  spec listed = old assessments
-  claim is_timetable_for(timetable, night, assessments, break_time)
+  spec listed = old pool.assessments
   claim are_distinct(result) and result.size <= must_see.size
   claim every row in result { must_see.has(row) }
-  claim keeps_what_fits(timetable, must_see, result)
-  claim assessments.size == listed.size and every row, assessment in assessments {
-    can_lower = must_see.has(row) and listed[row].rating == :showpiece
-    (identical(assessment, listed[row]) and (result.has(row) or not can_lower))
-      or (can_lower
-        and assessment.rating == :worthwhile
-        and identical(assessment, rating.as_worthwhile(night, objects[row])))
-  }
+  claim keeps_what_fits(pool.timetable, must_see, result)
+  claim are_listed_or_lowered(pool.assessments, listed, pool.night, pool.objects, must_see, result)
 
   var kept = List<Size>()
   for given, row in must_see {
+    spec earlier = must_see[..given]
+
     // Neither keeping nor lowering a later must-see makes room for one that was left out.
-    invariant keeps_what_fits(timetable, must_see[..given], kept)
+    invariant keeps_what_fits(pool.timetable, earlier, kept)
 
-    invariant every earlier in kept { must_see[..given].has(earlier) }
-    invariant assessments.size == listed.size and every other, assessment in assessments {
-      can_lower = must_see[..given].has(other) and listed[other].rating == :showpiece
-      (identical(assessment, listed[other]) and (kept.has(other) or not can_lower))
-        or (can_lower
-          and assessment.rating == :worthwhile
-          and identical(assessment, rating.as_worthwhile(night, objects[other])))
+    invariant every other in kept { earlier.has(other) }
+    invariant are_listed_or_lowered(
+      pool.assessments, listed, pool.night, pool.objects, earlier, kept,
+    )
+
+    if pool.assessments[row].rating == :showpiece
+        and not pool.timetable.fits_in(pool.timetable.room_beside(kept), row) {
+      spec before = pool.timetable
+      pool.lower(row)
+      proof later_row_makes_no_room(before, pool.timetable, earlier, kept, row)
     }
 
-    if assessments[row].rating == :showpiece
-        and not timetable.fits_in(timetable.room_beside(kept), row) {
-      spec before = timetable
-      assessments[row] = rating.as_worthwhile(night, objects[row])
-      timetable.can_start[row] = possible_starts(night, assessments[row].windows, break_time)
-      proof later_row_makes_no_room(before, timetable, must_see[..given], kept, row)
-    }
-
-    if timetable.fits_in(timetable.room_beside(kept), row) { kept.push(row) }
+    if pool.timetable.fits_in(pool.timetable.room_beside(kept), row) { kept.push(row) }
   }
 
   kept
@@ -297,39 +221,38 @@ fn keep_must_sees(
 // Adds rows that fit with those chosen. No times are fixed, so an earlier choice makes way for a
 // later one.
 fn add_others(
-  timetable: Timetable,
-  objects: [SkyObject],
-  assessments: [Assessment],
+  pool: Candidates,
   named: NamedRows,
   max_objects: PlanSize,
   take chosen: List<Size>,
 ) -> List<Size> {
   proved require are_distinct(chosen), chosen.size <= max_objects
   proved require every row in chosen { not named.omitted.has(row) }
-  proved require keeps_what_fits(timetable, named.must_see, chosen)
+  proved require keeps_what_fits(pool.timetable, named.must_see, chosen)
 
   claim are_distinct(result) and result.size <= max_objects
   claim every row in result { not named.omitted.has(row) }
   claim every row in old chosen { result.has(row) }
-  claim keeps_what_fits(timetable, named.must_see, result)
+  claim keeps_what_fits(pool.timetable, named.must_see, result)
   claim if result.size < max_objects {
     every starts: Arrangement {
-      if timetable.is_possible(starts) and places_all(starts, result) {
-        every row in 0..objects.size {
+      if pool.timetable.is_possible(starts) and places_all(starts, result) {
+        every row in 0..pool.objects.size {
           if places(starts, row) { result.has(row) or named.omitted.has(row) }
         }
       }
     }
   }
 
-  allowed = List.filled_by(objects.size, row => Size(row)).filter(row => not named.omitted.has(row))
+  allowed =
+    List.filled_by(pool.objects.size, row => Size(row)).filter(row => not named.omitted.has(row))
   while chosen.size < max_objects {
     // Choosing more never makes room for a must-see that was left out.
-    invariant keeps_what_fits(timetable, named.must_see, chosen)
+    invariant keeps_what_fits(pool.timetable, named.must_see, chosen)
 
-    room = timetable.room_beside(chosen)
-    candidates = allowed.filter(row => not chosen.has(row) and timetable.fits_in(room, row))
-    best = candidates.min_by(row => rank(objects, assessments, chosen, row)) else break
+    room = pool.timetable.room_beside(chosen)
+    candidates = allowed.filter(row => not chosen.has(row) and pool.timetable.fits_in(room, row))
+    best = candidates.min_by(row => rank(pool, chosen, row)) else break
     chosen.push(best)
   }
 
@@ -337,14 +260,9 @@ fn add_others(
 }
 
 // The lowest is preferred: the kind that's been chosen least, then a showpiece, then the first row.
-fn rank(
-  objects: [SkyObject],
-  assessments: [Assessment],
-  chosen: [Size],
-  row: Size,
-) -> (Int, Bool, Size) {
-  of_its_kind = chosen.count(other => objects[other].kind == objects[row].kind)
-  (of_its_kind, assessments[row].rating != :showpiece, row)
+fn rank(pool: Candidates, chosen: [Size], row: Size) -> (Int, Bool, Size) {
+  of_its_kind = chosen.count(other => pool.objects[other].kind == pool.objects[row].kind)
+  (of_its_kind, pool.assessments[row].rating != :showpiece, row)
 }
 
 // Sorts the rows by how soon each is highest, and then by the catalog's order.
@@ -408,6 +326,39 @@ fn slots_for(
   })
 }
 
+// Each object has its assessment from the list, unless it's a must-see that's a showpiece. That may
+// be lowered to worthwhile, and always is before it's left out.
+pub spec fn are_listed_or_lowered(
+  used: [Assessment],
+  listed: [Assessment],
+  night: Night,
+  objects: [SkyObject],
+  must_see: [Size],
+  shown: [Size],
+) -> Bool {
+  used.size == listed.size == objects.size and every row, assessment in used {
+    can_lower = must_see.has(row) and listed[row].rating == :showpiece
+    (identical(assessment, listed[row]) and (shown.has(row) or not can_lower))
+      or (can_lower and is_lowered(assessment, night, objects[row]))
+  }
+}
+
+spec fn is_lowered(assessment: Assessment, night: Night, showpiece: SkyObject) -> Bool {
+  assessment.rating == :worthwhile
+    and rating.as_worthwhile(night, showpiece) returns _
+    and identical(assessment, rating.as_worthwhile(night, showpiece))
+}
+
+// Each slot, and each must-see that was left out, has the assessment that's given for its row.
+pub spec fn Plan.goes_by(self, used: [Assessment]) -> Bool {
+  (every slot in @slots {
+    slot.row < used.size and identical(slot.assessment, used[slot.row])
+  })
+    and every missed in @left_out {
+      missed.row < used.size and identical(missed.assessment, used[missed.row])
+    }
+}
+
 // Returns each object's assessment as the plan gives it, or else as the list does.
 pub spec fn Plan.assessments(self, listed: [Assessment]) -> [Assessment] {
   range_list(0, listed.size).map(row => @assessment_of(row, listed[row]))
@@ -417,23 +368,6 @@ spec fn Plan.assessment_of(self, row: Int, listed: Assessment) -> Assessment {
   if @slots.find_where(slot => slot.row == row) is some(i) { return @slots[i].assessment }
   if @left_out.find_where(missed => missed.row == row) is some(i) { return @left_out[i].assessment }
   listed
-}
-
-spec fn is_timetable_for(
-  timetable: Timetable,
-  night: Night,
-  assessments: [Assessment],
-  break_time: Break?,
-) -> Bool {
-  timetable.minutes == night.session.minutes()
-    and timetable.slot_length == night.minutes_needed()
-    and timetable.can_start.size == assessments.size
-    and every row, assessment in assessments {
-      every start: Size {
-        timetable.allows(row, start)
-          == (start <= timetable.minutes and is_slot(night, assessment.windows, break_time, start))
-      }
-    }
 }
 
 pub spec fn has_slot(slots: [Slot], row: Int) -> Bool {

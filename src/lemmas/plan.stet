@@ -38,15 +38,7 @@ spec fn without(starts: Arrangement, row: Size) -> Arrangement {
 }
 
 proof fn plan_gives_back(made: Plan, listed: [Assessment], used: [Assessment]) {
-  require used.size == listed.size
-  require every slot in made.slots {
-    slot.row < used.size and identical(slot.assessment, used[slot.row])
-  }
-
-  require every missed in made.left_out {
-    missed.row < used.size and identical(missed.assessment, used[missed.row])
-  }
-
+  require used.size == listed.size, made.goes_by(used)
   require every row, assessment in used {
     identical(assessment, listed[row])
       or has_slot(made.slots, row)

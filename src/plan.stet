@@ -1,14 +1,14 @@
 // Chooses what to show in a session, and puts it in a running order.
 import ./candidates { Candidates }
 import ./catalog { SkyObject }
+import ./choosing
 import ./night { Night }
 import ./rating { Assessment }
-import ./request { Break, NamedRows, PlanRequest, PlanSize }
+import ./request { Break, PlanRequest }
 import ./rounding
 import ./runs { Run }
-import ./timetable {
-  Arrangement, Timetable, Turn, are_distinct, has_no_overlap, places, places_all,
-}
+import ./timetable { Arrangement, Turn, has_no_overlap, places, places_all }
+import ./timing
 
 part lemmas/plan
 
@@ -109,10 +109,9 @@ pub fn make(night: Night, objects: [SkyObject], wanted: PlanRequest) -> Plan {
   is_round = wanted.round_to.map(step => rounding.round_minutes(night.lodge, night.session, step))
 
   var pool = Candidates(night, objects, wanted.break_time)
-  kept = keep_must_sees(edit pool, named.must_see)
-  chosen = add_others(pool, named, wanted.max_objects, kept)
-  slots =
-    slots_for(pool.timetable, pool.assessments, sinking_first(night, objects, chosen), is_round)
+  kept = choosing.keep_must_sees(edit pool, named.must_see)
+  chosen = choosing.add_others(pool, named, wanted.max_objects, kept)
+  slots = timing.slots_for(pool, timing.sinking_first(night, objects, chosen), is_round)
   prove every row in named.omitted { wanted.omit.has(objects[row].name) }
   prove every starts: Arrangement {
     if every slot in slots { places(starts, slot.row) } { places_all(starts, chosen) }
@@ -180,150 +179,6 @@ spec fn could_delay_to(turns: [Turn], night: Night, made: Plan) -> Bool {
       and turn.start + night.minutes_needed() <= night.session.minutes()
       and every earlier in 0..i { turns[earlier].start + night.minutes_needed() <= turn.start }
   }
-}
-
-// Returns the must-sees that fit together. A showpiece that doesn't fit is lowered to worthwhile,
-// and tried again.
-fn keep_must_sees(edit pool: Candidates, must_see: [Size]) -> List<Size> {
-  proved require are_distinct(must_see)
-
-  spec listed = old pool.assessments
-  claim are_distinct(result) and result.size <= must_see.size
-  claim every row in result { must_see.has(row) }
-  claim keeps_what_fits(pool.timetable, must_see, result)
-  claim are_listed_or_lowered(pool.assessments, listed, pool.night, pool.objects, must_see, result)
-
-  var kept = List<Size>()
-  for given, row in must_see {
-    spec earlier = must_see[..given]
-
-    // Neither keeping nor lowering a later must-see makes room for one that was left out.
-    invariant keeps_what_fits(pool.timetable, earlier, kept)
-
-    invariant every other in kept { earlier.has(other) }
-    invariant are_listed_or_lowered(
-      pool.assessments, listed, pool.night, pool.objects, earlier, kept,
-    )
-
-    if pool.assessments[row].rating == :showpiece
-        and not pool.timetable.fits_in(pool.timetable.room_beside(kept), row) {
-      spec before = pool.timetable
-      pool.lower(row)
-      proof later_row_makes_no_room(before, pool.timetable, earlier, kept, row)
-    }
-
-    if pool.timetable.fits_in(pool.timetable.room_beside(kept), row) { kept.push(row) }
-  }
-
-  kept
-}
-
-// Adds rows that fit with those chosen. No times are fixed, so an earlier choice makes way for a
-// later one.
-fn add_others(
-  pool: Candidates,
-  named: NamedRows,
-  max_objects: PlanSize,
-  take chosen: List<Size>,
-) -> List<Size> {
-  proved require are_distinct(chosen), chosen.size <= max_objects
-  proved require every row in chosen { not named.omitted.has(row) }
-  proved require keeps_what_fits(pool.timetable, named.must_see, chosen)
-
-  claim are_distinct(result) and result.size <= max_objects
-  claim every row in result { not named.omitted.has(row) }
-  claim every row in old chosen { result.has(row) }
-  claim keeps_what_fits(pool.timetable, named.must_see, result)
-  claim if result.size < max_objects {
-    every starts: Arrangement {
-      if pool.timetable.is_possible(starts) and places_all(starts, result) {
-        every row in 0..pool.objects.size {
-          if places(starts, row) { result.has(row) or named.omitted.has(row) }
-        }
-      }
-    }
-  }
-
-  allowed =
-    List.filled_by(pool.objects.size, row => Size(row)).filter(row => not named.omitted.has(row))
-  while chosen.size < max_objects {
-    // Choosing more never makes room for a must-see that was left out.
-    invariant keeps_what_fits(pool.timetable, named.must_see, chosen)
-
-    room = pool.timetable.room_beside(chosen)
-    candidates = allowed.filter(row => not chosen.has(row) and pool.timetable.fits_in(room, row))
-    best = candidates.min_by(row => rank(pool, chosen, row)) else break
-    chosen.push(best)
-  }
-
-  chosen
-}
-
-// The lowest is preferred: the kind that's been chosen least, then a showpiece, then the first row.
-fn rank(pool: Candidates, chosen: [Size], row: Size) -> (Int, Bool, Size) {
-  of_its_kind = chosen.count(other => pool.objects[other].kind == pool.objects[row].kind)
-  (of_its_kind, pool.assessments[row].rating != :showpiece, row)
-}
-
-// Sorts the rows by how soon each is highest, and then by the catalog's order.
-fn sinking_first(night: Night, objects: [SkyObject], rows: [Size]) -> List<Size> {
-  claim result.size == rows.size and every row: Size { result.has(row) == rows.has(row) }
-  claim if are_distinct(rows) { are_distinct(result) }
-
-  peaks = Map.of(rows, row => (row, highest_minute(night, objects[row])))
-  rows.sorted_by(row => (peaks[row], row))
-}
-
-fn highest_minute(night: Night, object: SkyObject) -> Int {
-  night.track(object).find_max_by(sample => sample.direction.altitude)
-    else panic("the session's start is always sampled")
-}
-
-fn slots_for(
-  timetable: Timetable,
-  assessments: [Assessment],
-  rows: [Size],
-  is_round: List<Bool>?,
-) -> List<Slot> {
-  proved require are_distinct(rows)
-
-  claim result.size == rows.size and every row: Size { has_slot(result, row) == rows.has(row) }
-  claim are_one_at_a_time(result)
-  claim every i, turn in timetable.arrange(rows) {
-    start = result[i].time.first
-    result[i].row == turn.row
-      and if is_round is none { start == turn.start } else { start >= turn.start }
-  }
-
-  claim every slot in result {
-    rows.has(slot.row)
-      and timetable.allows(slot.row, slot.time.first)
-      and slot.time.last == slot.time.first + timetable.slot_length
-      and slot.row < assessments.size
-      and identical(slot.assessment, assessments[slot.row])
-  }
-
-  claim if is_round is some(minutes) {
-    every other: List<Turn> {
-      if rounding.is_delay_of(other, timetable.arrange(rows), timetable)
-          and rounding.end_in_time(other, timetable)
-          and rounding.are_round(other, minutes) {
-        every i, slot in result {
-          slot.time.first < minutes.size
-            and minutes[slot.time.first]
-            and slot.time.first <= other[i].start
-        }
-      }
-    }
-  }
-
-  var turns = timetable.arrange(rows)
-  if is_round is some(minutes) { turns = rounding.round(timetable, turns, minutes) }
-  turns.map(turn => Slot {
-    row: turn.row,
-    time: Run { first: turn.start, last: turn.start + timetable.slot_length },
-    assessment: assessments[turn.row],
-  })
 }
 
 // Each object has its assessment from the list, unless it's a must-see that's a showpiece. That may
@@ -403,17 +258,6 @@ pub spec fn keeps_the_rules(
       row < list.size
         and is_slot(night, list[row].windows, break_time, minute)
         and minute + night.minutes_needed() <= night.session.minutes()
-    }
-  }
-}
-
-// Any arrangement with a must-see that wasn't chosen lacks an earlier one that was.
-spec fn keeps_what_fits(timetable: Timetable, must_see: [Size], chosen: [Size]) -> Bool {
-  every starts: Arrangement {
-    every given, row in must_see {
-      if timetable.is_possible(starts) and places(starts, row) and not chosen.has(row) {
-        any earlier in must_see[..given] { chosen.has(earlier) and not places(starts, earlier) }
-      }
     }
   }
 }

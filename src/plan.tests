@@ -1,4 +1,5 @@
 import ./fixtures { Scene, on_equator }
+import ./request { PlanSize }
 
 // It's a showpiece from 30 to 150 degrees after it rises, and moves a degree in four minutes.
 fn star(name: Str, risen: F64) -> SkyObject {

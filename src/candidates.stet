@@ -2,7 +2,7 @@
 // its slot start.
 import ./catalog { SkyObject }
 import ./night { Night }
-import ./plan { is_slot }
+import ./plan_rules { is_slot }
 import ./rating { Assessment }
 import ./request { Break }
 import ./runs { Run }

@@ -1,6 +1,6 @@
 // Chooses which objects a running order shows. No times are fixed here.
 import ./candidates { Candidates }
-import ./plan { are_listed_or_lowered }
+import ./plan_rules { are_listed_or_lowered }
 import ./request { NamedRows, PlanSize }
 import ./timetable { Arrangement, Timetable, are_distinct, places, places_all }
 

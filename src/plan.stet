@@ -1,13 +1,18 @@
-// Chooses what to show in a session, and puts it in a running order.
+// Makes a running order. The claims on `make` are its rules, in terms that plan_rules.stet defines,
+// and rounded_plan.stet has two more about rounding.
 import ./candidates { Candidates }
 import ./catalog { SkyObject }
 import ./choosing
 import ./night { Night }
+import ./plan_rules {
+  are_listed_or_lowered, are_one_at_a_time, assessments_in, goes_by, has_slot, is_slot,
+  keeps_the_rules,
+}
 import ./rating { Assessment }
 import ./request { Break, PlanRequest }
 import ./rounding
 import ./runs { Run }
-import ./timetable { Arrangement, Turn, has_no_overlap, places, places_all }
+import ./timetable { Arrangement, places, places_all }
 import ./timing
 
 part lemmas/plan
@@ -31,11 +36,12 @@ pub data Plan {
 pub fn make(night: Night, objects: [SkyObject], wanted: PlanRequest) -> Plan {
   spec listed = objects.map(object => rating.assess(night, object))
 
-  // An object has its assessment from the list, unless it's a must-see that was lowered.
+  // An object has its assessment from the list, except that a must-see may be lowered to
+  // worthwhile. No must-see is left out as a showpiece.
   claim if succeeds and wanted.rows_in(objects) returns asked {
     shown = result.slots.map(slot => slot.row)
-    used = result.assessments(listed)
-    result.goes_by(used)
+    used = assessments_in(result, listed)
+    goes_by(result, used)
       and are_listed_or_lowered(used, listed, night, objects, asked.must_see, shown)
   }
 
@@ -67,12 +73,13 @@ pub fn make(night: Night, objects: [SkyObject], wanted: PlanRequest) -> Plan {
     }
   }
 
+  // There are no more objects than were asked for.
   claim if succeeds { result.slots.size <= wanted.max_objects }
 
   // Unless the plan is full, no arrangement of its objects has room for one that isn't omitted.
   claim if succeeds and result.slots.size < wanted.max_objects {
     every starts: Arrangement {
-      if keeps_the_rules(starts, night, result.assessments(listed), wanted.break_time)
+      if keeps_the_rules(starts, night, assessments_in(result, listed), wanted.break_time)
           and every slot in result.slots { places(starts, slot.row) } {
         every row, object in objects {
           if places(starts, row) { has_slot(result.slots, row) or wanted.omit.has(object.name) }
@@ -84,7 +91,7 @@ pub fn make(night: Night, objects: [SkyObject], wanted: PlanRequest) -> Plan {
   // A must-see has a slot if any arrangement has it and the earlier must-sees that have one.
   claim if succeeds and wanted.rows_in(objects) returns asked {
     every starts: Arrangement {
-      if keeps_the_rules(starts, night, result.assessments(listed), wanted.break_time) {
+      if keeps_the_rules(starts, night, assessments_in(result, listed), wanted.break_time) {
         every given, row in asked.must_see {
           if places(starts, row) and not has_slot(result.slots, row) {
             any earlier in asked.must_see[..given] {
@@ -112,152 +119,15 @@ pub fn make(night: Night, objects: [SkyObject], wanted: PlanRequest) -> Plan {
   kept = choosing.keep_must_sees(edit pool, named.must_see)
   chosen = choosing.add_others(pool, named, wanted.max_objects, kept)
   slots = timing.slots_for(pool, timing.sinking_first(night, objects, chosen), is_round)
-  prove every row in named.omitted { wanted.omit.has(objects[row].name) }
-  prove every starts: Arrangement {
-    if every slot in slots { places(starts, slot.row) } { places_all(starts, chosen) }
-  }
-
   left_out = named.must_see
     .filter(row => not chosen.has(row))
     .map(row => LeftOut { row, assessment: pool.assessments[row] })
   made = Plan { slots, break_time: wanted.break_time, left_out }
-  proof plan_gives_back(made, listed, pool.assessments)
+  proof {
+    omitted_rows_have_omitted_names(named.omitted, wanted.omit, objects)
+    placing_the_slots_places_the_chosen(made.slots, chosen)
+    plan_gives_back(made, listed, pool.assessments)
+  }
+
   made
-}
-
-// Rounding never changes which objects are shown, or their order, and makes no slot earlier.
-pub proof fn rounding_only_delays(night: Night, objects: [SkyObject], wanted: PlanRequest) {
-  spec unrounded = PlanRequest { ..wanted, round_to: none }
-
-  claim if make(night, objects, wanted) returns rounded
-      and make(night, objects, unrounded) returns plain {
-    rounded.slots.size == plain.slots.size and every i, slot in rounded.slots {
-      slot.row == plain.slots[i].row and slot.time.first >= plain.slots[i].time.first
-    }
-  }
-
-  names_the_same_rows(objects, wanted)
-}
-
-// If the slots could all be delayed to round times, they are, each to the first that it could have.
-pub proof fn rounds_all_if_it_can(
-  night: Night,
-  objects: [SkyObject],
-  wanted: PlanRequest,
-  other: List<Turn>,
-) {
-  spec unrounded = PlanRequest { ..wanted, round_to: none }
-
-  claim if wanted.round_to is some(step)
-      and rounding.round_minutes(night.lodge, night.session, step) returns is_round
-      and make(night, objects, wanted) returns rounded
-      and make(night, objects, unrounded) returns plain
-      and could_delay_to(other, night, plain)
-      and rounding.are_round(other, is_round) {
-    every i, slot in rounded.slots {
-      is_round[slot.time.first] and slot.time.first <= other[i].start
-    }
-  }
-
-  names_the_same_rows(objects, wanted)
-}
-
-proof fn names_the_same_rows(objects: [SkyObject], wanted: PlanRequest) {
-  spec unrounded = PlanRequest { ..wanted, round_to: none }
-
-  claim if wanted.rows_in(objects) returns a and unrounded.rows_in(objects) returns b {
-    a.must_see == b.must_see and a.omitted == b.omitted and identical(a, b)
-  }
-}
-
-// The plan's slots could start at these times, which are no earlier, and still keep the rules.
-spec fn could_delay_to(turns: [Turn], night: Night, made: Plan) -> Bool {
-  turns.size == made.slots.size and every i, turn in turns {
-    turn.row == made.slots[i].row
-      and turn.start >= made.slots[i].time.first
-      and is_slot(night, made.slots[i].assessment.windows, made.break_time, turn.start)
-      and turn.start + night.minutes_needed() <= night.session.minutes()
-      and every earlier in 0..i { turns[earlier].start + night.minutes_needed() <= turn.start }
-  }
-}
-
-// Each object has its assessment from the list, unless it's a must-see that's a showpiece. That may
-// be lowered to worthwhile, and always is before it's left out.
-pub spec fn are_listed_or_lowered(
-  used: [Assessment],
-  listed: [Assessment],
-  night: Night,
-  objects: [SkyObject],
-  must_see: [Size],
-  shown: [Size],
-) -> Bool {
-  used.size == listed.size == objects.size and every row, assessment in used {
-    can_lower = must_see.has(row) and listed[row].rating == :showpiece
-    (identical(assessment, listed[row]) and (shown.has(row) or not can_lower))
-      or (can_lower and is_lowered(assessment, night, objects[row]))
-  }
-}
-
-spec fn is_lowered(assessment: Assessment, night: Night, showpiece: SkyObject) -> Bool {
-  assessment.rating == :worthwhile
-    and rating.as_worthwhile(night, showpiece) returns _
-    and identical(assessment, rating.as_worthwhile(night, showpiece))
-}
-
-// Each slot, and each must-see that was left out, has the assessment that's given for its row.
-pub spec fn Plan.goes_by(self, used: [Assessment]) -> Bool {
-  (every slot in @slots {
-    slot.row < used.size and identical(slot.assessment, used[slot.row])
-  })
-    and every missed in @left_out {
-      missed.row < used.size and identical(missed.assessment, used[missed.row])
-    }
-}
-
-// Returns each object's assessment as the plan gives it, or else as the list does.
-pub spec fn Plan.assessments(self, listed: [Assessment]) -> [Assessment] {
-  range_list(0, listed.size).map(row => @assessment_of(row, listed[row]))
-}
-
-spec fn Plan.assessment_of(self, row: Int, listed: Assessment) -> Assessment {
-  if @slots.find_where(slot => slot.row == row) is some(i) { return @slots[i].assessment }
-  if @left_out.find_where(missed => missed.row == row) is some(i) { return @left_out[i].assessment }
-  listed
-}
-
-pub spec fn has_slot(slots: [Slot], row: Int) -> Bool {
-  any slot in slots { slot.row == row }
-}
-
-pub spec fn are_one_at_a_time(slots: [Slot]) -> Bool {
-  every later, slot in slots {
-    every earlier in 0..later {
-      slots[earlier].time.last <= slot.time.first and slots[earlier].row != slot.row
-    }
-  }
-}
-
-// A slot that starts at this minute lies wholly within one window, and at most touches the break.
-pub spec fn is_slot(night: Night, windows: [Run], break_time: Break?, start: Int) -> Bool {
-  end = start + night.minutes_needed()
-  (any window in windows { window.first <= start and end <= window.last })
-    and if break_time is some(pause) {
-      night.session.time_of(end) <= pause.start or night.session.time_of(start) >= pause.end
-    }
-}
-
-// Each object that's placed has a slot of its own, within the session.
-pub spec fn keeps_the_rules(
-  starts: [Size?],
-  night: Night,
-  list: [Assessment],
-  break_time: Break?,
-) -> Bool {
-  has_no_overlap(starts, night.minutes_needed()) and every row, start in starts {
-    if start is some(minute) {
-      row < list.size
-        and is_slot(night, list[row].windows, break_time, minute)
-        and minute + night.minutes_needed() <= night.session.minutes()
-    }
-  }
 }

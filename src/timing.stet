@@ -2,7 +2,8 @@
 import ./candidates { Candidates }
 import ./catalog { SkyObject }
 import ./night { Night }
-import ./plan { Slot, are_one_at_a_time, has_slot }
+import ./plan { Slot }
+import ./plan_rules { are_one_at_a_time, has_slot }
 import ./rounding
 import ./runs { Run }
 import ./timetable { Turn, are_distinct }

@@ -19,16 +19,20 @@ pub type Horizon { corners: List<Corner>, internal readonly lowest_altitude: Ele
   }
   claim every corner in @corners { @lowest_altitude <= corner.altitude }
   claim any corner in @corners { @lowest_altitude == corner.altitude }
-
-  // No slope is guessed across more than a quarter of the skyline. The first stretch is left out
-  // only because it repeats the last.
-  claim every i in 2..@corners.size {
-    @corners[i].altitude == @corners[i - 1].altitude
-      or @corners[i].azimuth - @corners[i - 1].azimuth <= 90.000001
-  }
+  claim has_no_wide_slope(@corners)
 
 type Unwound = F64 where -360.0 <= it <= 720.0
 data Corner { azimuth: Unwound, altitude: Elevation }
+
+// No slope is guessed across more than a quarter of the skyline, give or take rounding. The limit
+// is written out so that a slip in the code's constants can't change it too. The first stretch is
+// left out only because it repeats the last.
+spec fn has_no_wide_slope(corners: [Corner]) -> Bool {
+  every i in 2..corners.size {
+    corners[i].altitude == corners[i - 1].altitude
+      or corners[i].azimuth - corners[i - 1].azimuth <= 90.0 + 1e-9
+  }
+}
 
 pub type BadOutline = no_points | two_heights(azimuth: F64) | wide_gap(from: F64, to: F64)
 
@@ -38,14 +42,16 @@ BadOutline is Shown {
       :no_points => "the outline has no points; for a flat horizon, give the row 0,0"
       :two_heights(azimuth) => "azimuth {azimuth} has two altitudes; "
         + "for a cliff, give its foot and its top slightly different azimuths"
-      :wide_gap(from, to) => "azimuths {from} and {to} are over 90 degrees apart and differ in "
-        + "altitude; the outline needs a point between them"
+      :wide_gap(from, to) => "azimuths {from} and {to} are over {widest_slope} degrees apart and "
+        + "differ in altitude; the outline needs a point between them"
     }
   }
 }
 
-// The little extra is for rounding, which puts 38.3 and 128.3 just over 90 degrees apart.
-const widest_slope = 90.0 + 1e-9
+const widest_slope = 90.0  // In degrees of azimuth.
+
+// Rounding puts 38.3 and 128.3 just over 90 degrees apart.
+const rounding_allowance = 1e-9
 
 // Takes the points in any order.
 pub fn Horizon.new(points: [Point]) -> Horizon fails BadOutline {
@@ -54,6 +60,20 @@ pub fn Horizon.new(points: [Point]) -> Horizon fails BadOutline {
     every point in points { result.has_corner_at(point) }
   }
 
+  var corners = sorted_corners(points)
+  if corners.is_empty() { fail BadOutline.no_points }
+  refuse_two_heights(corners)
+  prove every corner in corners { 0.0 <= corner.azimuth < 360.0 }
+  prove corners[0].azimuth + 360.0 >= 360.0 and corners[corners.size - 1].azimuth - 360.0 < 0.0
+  wrap_past_north(edit corners)
+  refuse_wide_gaps(corners)
+
+  lowest = corners.min_by(corner => corner.altitude) else panic("there are corners")
+  Horizon { corners, lowest_altitude: lowest.altitude }
+}
+
+// Azimuth 360 becomes 0, and a point that's repeated counts once.
+fn sorted_corners(points: [Point]) -> List<Corner> {
   var corners = points.map(point => {
     Corner {
       azimuth: if point.azimuth == 360.0 { 0.0 } else { point.azimuth },
@@ -63,31 +83,37 @@ pub fn Horizon.new(points: [Point]) -> Horizon fails BadOutline {
 
   corners.sort_by(corner => corner.azimuth)
   corners.dedup()
+  corners
+}
 
-  // Nothing says which side of a cliff is the high one, and a wrong guess would open up a ridge.
-  for i in 1..corners.size {
-    azimuth = corners[i].azimuth
-    if azimuth == corners[i - 1].azimuth { fail BadOutline.two_heights(azimuth) }
+// Nothing says which side of a cliff is the high one, and a wrong guess would open up a ridge.
+fn refuse_two_heights(sorted: [Corner]) {
+  for i in 1..sorted.size {
+    azimuth = sorted[i].azimuth
+    if azimuth == sorted[i - 1].azimuth { fail BadOutline.two_heights(azimuth) }
   }
+}
 
-  if corners.is_empty() { fail BadOutline.no_points }
+// Repeats the last corner a turn earlier, and the first a turn later.
+fn wrap_past_north(edit corners: List<Corner>) {
   (first, last) = (corners[0], corners[corners.size - 1])
-  prove every corner in corners { 0.0 <= corner.azimuth < 360.0 }
-  prove first.azimuth + 360.0 >= 360.0 and last.azimuth - 360.0 < 0.0
   corners.insert(0, Corner { ..last, azimuth: last.azimuth - 360.0 })
   corners.push(Corner { ..first, azimuth: first.azimuth + 360.0 })
+}
 
-  // Rows may have been lost from so wide a gap, and a straight line would open up their ridge.
-  for i in 2..corners.size {
-    (left, right) = (corners[i - 1], corners[i])
-    if left.altitude != right.altitude and right.azimuth - left.azimuth > widest_slope {
-      to = if i == corners.size - 1 { first.azimuth } else { right.azimuth }
+// Rows may have been lost from so wide a gap, and a straight line would open up their ridge.
+fn refuse_wide_gaps(wrapped: [Corner]) {
+  claim succeeds == has_no_wide_slope(wrapped)
+
+  for i in 2..wrapped.size {
+    (left, right) = (wrapped[i - 1], wrapped[i])
+    is_wide = right.azimuth - left.azimuth > widest_slope + rounding_allowance
+    if is_wide and left.altitude != right.altitude {
+      // The last corner repeats the guide's first point, so it's named by that one's azimuth.
+      to = if i == wrapped.size - 1 { wrapped[1].azimuth } else { right.azimuth }
       fail BadOutline.wide_gap(left.azimuth, to)
     }
   }
-
-  lowest = corners.min_by(corner => corner.altitude) else panic("there are corners")
-  Horizon { corners, lowest_altitude: lowest.altitude }
 }
 
 spec fn Horizon.has_corner_at(self, point: Point) -> Bool {

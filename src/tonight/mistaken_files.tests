@@ -54,7 +54,10 @@ test "a quoted note on one line is accepted" with scenarios {
 test "an outline that stops at azimuth 205 doesn't open up the west wall" with scenarios {
   with_example(() => {
     write_file("example/horizon.csv", text_of("horizon.csv").cut_text("250,22").0)
-    expect is_refused(run_example(), ["horizon.csv", "azimuths 205 and 0 "])
+    expect run_example() == refusal(
+      "horizon.csv: azimuths 205 and 0 are over 90 degrees apart and differ in altitude; "
+        + "the outline needs a point between them"
+    )
   })
 }
 

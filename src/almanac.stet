@@ -13,6 +13,14 @@ pub table Body | longest_gap_days: Int {
   moon         | 2
 }
 
+// How many degrees the table's sun may be from the real one.
+const max_sun_error = 1.0
+
+// A real moon is about 7 percent lit at 30 degrees from the sun, so one that's this dim, further
+// away, is the mark of a table in fractions.
+const unlit_percent = 1.0
+const max_unlit_distance = 30.0
+
 pub type BadTable =
   | repeated_time(Moment)
   | not_covered(Body, Moment)
@@ -25,10 +33,11 @@ BadTable is Shown {
       :repeated_time(time) => "there are two rows for {time}"
       :not_covered(body, time) => "the {body.name} table doesn't cover {time}; "
         + "it needs a row on each side, at most {body.longest_gap_days} days apart"
-      :moon_too_dim(time) => "the moon table has the moon at most 1 percent lit at {time}, "
-        + "over 30 degrees from the sun; percent_lit runs from 0 to 100, not 0 to 1"
-      :sun_out_of_place(time) => "the sun table is over 1 degree from the real sun at {time}; "
-        + "it has to give the sun's J2000 place"
+      :moon_too_dim(time) => "the moon table has the moon at most {unlit_percent} percent lit "
+        + "at {time}, over {max_unlit_distance} degrees from the sun; "
+        + "percent_lit runs from 0 to 100, not 0 to 1"
+      :sun_out_of_place(time) => "the sun table is over {max_sun_error} degree from the real sun "
+        + "at {time}; it has to give the sun's J2000 place"
     }
   }
 }
@@ -46,7 +55,11 @@ pub type SunTable { rows: List<Row> }
 pub type MoonTable { rows: List<Row> }
   claim are_in_order(@rows)
 
+// Both tables have this kind of row, so that they're sorted and interpolated by the same code.
 data Row { time: Moment, position: Equatorial, percent_lit: Percent }
+
+// The sun has no phases. This only fills the field in its rows, and no answer depends on it.
+const sun_percent_lit = 100.0
 
 // The rows are sorted by time, and no time is repeated.
 spec fn are_in_order(rows: [Row]) -> Bool {
@@ -59,7 +72,7 @@ pub data Moon { direction: Horizontal, percent_lit: Percent }
 
 // Takes the rows in any order.
 pub fn SunTable.new(rows: [SunRow]) -> SunTable fails BadTable {
-  SunTable { rows: in_order(rows.map(row => Row(row.time, row.ra, row.dec, 100.0))) }
+  SunTable { rows: in_order(rows.map(row => Row(row.time, row.ra, row.dec, sun_percent_lit))) }
 }
 
 pub fn MoonTable.new(rows: [MoonRow]) -> MoonTable fails BadTable {
@@ -73,6 +86,10 @@ pub fn parse_sun(text: Str) -> SunTable { SunTable.new(sheets.read_rows<SunRow>(
 pub fn parse_moon(text: Str) -> MoonTable { MoonTable.new(sheets.read_rows<MoonRow>(text)) }
 
 internal fn SunTable.position(self, at: Moment) -> Equatorial { row_at(@rows, :sun, at).position }
+
+internal fn SunTable.is_in_place(self, at: Moment) -> Bool {
+  @position(at).angle_to(sphere.real_sun(at)) <= max_sun_error
+}
 
 internal fn SunTable.altitude(self, location: Location, at: Moment) -> F64 {
   row_at(@rows, :sun, at).direction(location).altitude
@@ -90,11 +107,12 @@ internal fn MoonTable.seen_from(self, location: Location, at: Moment) -> Moon {
   Moon { direction: Horizontal { ..geocentric, altitude }, percent_lit: row.percent_lit }
 }
 
-// A real moon is about 7 percent lit at 30 degrees from the sun, so this is the mark of a table in
-// fractions. Any other value is trusted, so that the guide can try a brighter or a dimmer moon.
+// Only a table in fractions is caught. Any other value is trusted, so that the guide can try a
+// brighter or a dimmer moon.
 internal fn MoonTable.is_too_dim(self, sun: SunTable, at: Moment) -> Bool {
   (moon_row, sun_row) = (row_at(@rows, :moon, at), row_at(sun.rows, :sun, at))
-  moon_row.percent_lit <= 1.0 and moon_row.position.angle_to(sun_row.position) > 30.0
+  moon_row.percent_lit <= unlit_percent
+    and moon_row.position.angle_to(sun_row.position) > max_unlit_distance
 }
 
 // The moon's radius and refraction keep its top edge in view until its center is this low.

@@ -6,6 +6,9 @@ import ./lodge { Guests, Lodge }
 import ./night { Session }
 import ./request { Break }
 
+// How far the lodge's clocks may be from mean solar time at its longitude.
+internal const max_hours_from_solar_time = 4.0
+
 pub type BadTime =
   | unknown_zone(Text)
   | skipped(LocalTime)
@@ -18,8 +21,9 @@ BadTime is Shown {
       :unknown_zone(name) => "the lodge's time_zone, {name}, isn't a name such as America/Phoenix"
       :skipped(local) => "the lodge's clocks skip {local}"
       :past_calendar => "the session ends after the year 9999"
-      :far_from_solar_time(name, longitude) => "the lodge's time_zone, {name}, is over 4 hours "
-        + "from solar time at its longitude, {longitude}; west is negative"
+      :far_from_solar_time(name, longitude) => "the lodge's time_zone, {name}, is over "
+        + "{max_hours_from_solar_time} hours from solar time at its longitude, {longitude}; "
+        + "west is negative"
     }
   }
 }

@@ -61,12 +61,16 @@ pub fn Night.new(
     })
   }
 
-  for minute in 0..lights.size {
+  // This comes last, so that a gap in either table is reported first, wherever it is.
+  refuse_dim_moon(sun, moon, session)
+  Night { lodge, horizon, session, lights }
+}
+
+fn refuse_dim_moon(sun: SunTable, moon: MoonTable, session: Session) {
+  for minute in 0..session.minutes() + 1 {
     time = session.time_of(minute)
     if moon.is_too_dim(sun, time) { fail almanac.BadTable.moon_too_dim(time) }
   }
-
-  Night { lodge, horizon, session, lights }
 }
 
 // Returns how long the whole group takes to see one object.

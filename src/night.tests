@@ -38,6 +38,12 @@ test "a session that outlasts the tables is refused" {
   expect Scene { minutes: 1441 }.night() fails almanac.BadTable.not_covered(:sun, _)
 }
 
+test "a gap at a session's end is reported before a moon that's too dim from its start" {
+  scene = Scene { moon_risen: 60.0, percent_lit: 0.5 }
+  expect scene.night() fails almanac.BadTable.moon_too_dim(_)
+  expect Scene { ..scene, minutes: 1441 }.night() fails almanac.BadTable.not_covered(:sun, _)
+}
+
 // The haversine formula, with none of the library's code.
 fn degrees_apart(a: Equatorial, b: Equatorial) -> F64 {
   (across, up) = ((a.ra - b.ra).to_radians(), (a.dec - b.dec).to_radians())

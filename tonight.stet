@@ -36,14 +36,15 @@ pub fn check_sun(site: Lodge, sun: SunTable, evening: Session) fails BadTable | 
 // Returns the object's rating, eyepiece, windows and limit.
 pub fn assess(evening: Night, object: SkyObject) -> Assessment { rating.assess(evening, object) }
 
-// Says what keeps the object from the next rating up. Returns none for a showpiece.
+// Says what keeps the object from the next rating up. Returns none for a showpiece, and for a
+// must-see that a plan has lowered to worthwhile.
 pub fn explain(evening: Night, object: SkyObject, assessment: Assessment, clock: Zone) -> Text? {
   report.explain(evening, object, assessment, clock)
 }
 
 // Lists the objects by rating, with times in this zone.
 pub fn write_list(evening: Night, objects: [SkyObject], clock: Zone) -> Text {
-  report.write(evening, objects, clock)
+  report.write_list(evening, objects, clock)
 }
 
 // Chooses what to show, and gives each object a slot.

@@ -216,5 +216,5 @@ test "a moon that's barely lit cures what's blamed on moonlight, and nothing els
 test "any lodge and any object get a list" (site: Lodge, object: SkyObject, sun: u8, moon: u8) {
   quick = Lodge { ..site, pace: lodge.Pace { setup_minutes: 0, seconds_per_guest: 12 } }
   scene = Scene { lodge: quick, minutes: 5, sun_risen: F64(sun), moon_risen: F64(moon) }
-  expect report.write(scene.night(), [object], zone.Zone.new_utc()).contains("(1)")
+  expect report.write_list(scene.night(), [object], zone.Zone.new_utc()).contains("(1)")
 }

@@ -12,7 +12,7 @@ import ./runs { Run }
 data Entry { object: read SkyObject, assessment: Assessment }
 
 // Lists the objects by rating, with times in this zone. Those that are lost soonest come first.
-pub fn write(night: Night, objects: [SkyObject], clock: Zone) -> Text {
+pub fn write_list(night: Night, objects: [SkyObject], clock: Zone) -> Text {
   var entries = List<Entry>()
   for object in objects {
     entries.push(Entry { object, assessment: rating.assess(night, object) })
@@ -22,17 +22,17 @@ pub fn write(night: Night, objects: [SkyObject], clock: Zone) -> Text {
 
   var text = heading(night, clock)
   for grade in reverse Rating.all {
-    rows = entries
+    lines = entries
       .filter(entry => entry.assessment.rating == grade)
-      .map(entry => row(night, entry, clock))
-    caption = if grade == :worthwhile and not rows.is_empty() {
+      .map(entry => list_line(night, entry, clock))
+    caption = if grade == :worthwhile and not lines.is_empty() {
       ", and why each isn't a showpiece"
     } else {
       ""
     }
 
-    text.add("\n{grade.name.upper_ascii()} ({rows.size}){caption}\n")
-    text.add(unicode.format_table(rows, []))
+    text.add("\n{grade.name.upper_ascii()} ({lines.size}){caption}\n")
+    text.add(unicode.format_table(lines, []))
   }
 
   text
@@ -41,18 +41,18 @@ pub fn write(night: Night, objects: [SkyObject], clock: Zone) -> Text {
 // Writes the running order of a plan that was made from this night and these objects.
 pub fn write_plan(night: Night, objects: [SkyObject], made: Plan, clock: Zone) -> Text {
   session = night.session
-  var rows = made.slots.map(slot => slot_row(night, objects[slot.row], slot, clock))
+  var lines = made.slots.map(slot => slot_line(night, objects[slot.row], slot, clock))
   if made.break_time is some(pause) {
     place = made.slots.count(slot => session.time_of(slot.time.first) < pause.start)
     times = "{clock_time(session, pause.start, clock)}-{clock_time(session, pause.end, clock)}"
-    rows.insert(place, [times, "break"])
+    lines.insert(place, [times, "break"])
   }
 
   var text = heading(night, clock)
-  text.add("\nRUNNING ORDER ({made.slots.size})\n{unicode.format_table(rows, [])}")
+  text.add("\nRUNNING ORDER ({made.slots.size})\n{unicode.format_table(lines, [])}")
   if not made.left_out.is_empty() {
     missed =
-      made.left_out.map(must_see => left_out_row(night, objects[must_see.row], must_see, clock))
+      made.left_out.map(must_see => left_out_line(night, objects[must_see.row], must_see, clock))
     text.add("\nMUST-SEES LEFT OUT ({missed.size})\n{unicode.format_table(missed, [])}")
   }
 
@@ -71,7 +71,8 @@ fn heading(night: Night, clock: Zone) -> Text {
   "{start} to {end}\nEach object takes {in_minutes(night.minutes_needed())} for {guests}.\n"
 }
 
-fn row(night: Night, entry: Entry, clock: Zone) -> List<Text> {
+// These three each return the cells of one printed line.
+fn list_line(night: Night, entry: Entry, clock: Zone) -> List<Text> {
   assessment = entry.assessment
   var cells: List<Text> = [entry.object.name]
   if assessment.eyepiece is some(eyepiece) {
@@ -83,7 +84,7 @@ fn row(night: Night, entry: Entry, clock: Zone) -> List<Text> {
   cells
 }
 
-fn slot_row(night: Night, object: SkyObject, slot: Slot, clock: Zone) -> List<Text> {
+fn slot_line(night: Night, object: SkyObject, slot: Slot, clock: Zone) -> List<Text> {
   eyepiece = slot.assessment.eyepiece else panic("a skip gets no slot")
   [
     span(night.session, slot.time, clock),
@@ -93,7 +94,7 @@ fn slot_row(night: Night, object: SkyObject, slot: Slot, clock: Zone) -> List<Te
   ]
 }
 
-fn left_out_row(night: Night, object: SkyObject, must_see: LeftOut, clock: Zone) -> List<Text> {
+fn left_out_line(night: Night, object: SkyObject, must_see: LeftOut, clock: Zone) -> List<Text> {
   assessment = must_see.assessment
   reason = if assessment.rating == :skip {
     explain(night, object, assessment, clock) else panic("a skip has a limit")
@@ -108,7 +109,8 @@ fn with_power(night: Night, eyepiece: Eyepiece) -> Text {
   "{eyepiece.name} ({night.lodge.telescope.magnification(eyepiece).to_fixed(0)}x)"
 }
 
-// Says what keeps the object from the next rating up. Returns none for a showpiece.
+// Says what keeps the object from the next rating up. Returns none for a showpiece, and for a
+// must-see that a plan has lowered to worthwhile.
 pub fn explain(night: Night, object: SkyObject, assessment: Assessment, clock: Zone) -> Text? {
   :unmet(unmet) = try assessment.limit else return "the session is too short for the group"
   criteria = rating.criteria_missed(night, object, assessment.rating)

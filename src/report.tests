@@ -90,7 +90,7 @@ test "objects are listed by rating, and then by how soon they're lost" {
   objects = [("Below", -40.0), ("High", 60.0), ("Rising", -5.0), ("Sinking\n", 140.0)].map(
     ((name, risen)) => SkyObject { ..on_equator("star", risen, "1,,"), name }
   )
-  expect write(Scene {}.night(), objects, Zone.new_utc()) == """
+  expect write_list(Scene {}.night(), objects, Zone.new_utc()) == """
     Sat 1 Jan 2000, 20:00 UTC to 22:00 UTC
     Each object takes 20 minutes for 10 guests.
 
@@ -116,7 +116,7 @@ test "every window is printed, and it's the last that sets an object's place" {
     fixtures.listed("Tied,star,{fixtures.risen_by(40.0)},0,1,,"),
     fixtures.listed("Sinking,star,{fixtures.risen_by(130.0)},0,1,,"),
   ]
-  list = write(Scene { ridges: spires, minutes: 150 }.night(), objects, Zone.new_utc())
+  list = write_list(Scene { ridges: spires, minutes: 150 }.night(), objects, Zone.new_utc())
   expect list.lines()[4..7].join("\n") == """
     Sinking  20:00-21:19                            40 mm (50x)
     Thrice   20:00-20:38, 20:41-21:54, 21:57-22:30  40 mm (50x)

@@ -21,9 +21,9 @@ pub data PlanRequest {
 
 pub type BadRequest =
   | too_many_must_sees(PlanSize)
-  | unknown_name(Text)
-  | ambiguous_name(Text)
-  | repeated_name(Text)
+  | unknown_name(Text)    // The request gives a name that no row of the catalog has.
+  | ambiguous_name(Text)  // Two rows of the catalog have this name, whether it's asked for or not.
+  | repeated_name(Text)   // The request gives this name twice, among its must-sees and omissions.
   | break_outside_session
   | empty_break
   | start_between_minutes

@@ -39,7 +39,7 @@ pub fn round(timetable: Timetable, turns: [Turn], is_round: [Bool]) -> List<Turn
     }
   }
 
-  latest = latest_starts(timetable, turns)
+  latest = latest_start_of_each(timetable, turns)
   var moved = List<Turn>(), now: Size = 0
   for i, turn in turns {
     invariant now == if i == 0 { 0 } else { moved[i - 1].start + timetable.slot_length }
@@ -54,7 +54,7 @@ pub fn round(timetable: Timetable, turns: [Turn], is_round: [Bool]) -> List<Turn
 }
 
 // Returns the latest that each turn can start, with the later ones still after it in this order.
-fn latest_starts(timetable: Timetable, turns: [Turn]) -> List<Size> {
+fn latest_start_of_each(timetable: Timetable, turns: [Turn]) -> List<Size> {
   claim result.size == turns.size
   claim every other: List<Turn> {
     if is_delay_of(other, turns, timetable) and end_in_time(other, timetable) {

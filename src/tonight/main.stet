@@ -81,7 +81,8 @@ fn load<T: Owned, E: Shown>(folder: Path, name: Str, parse: fn(Str) -> T fails E
   parse(text) catch e { fail BadFile { name, problem: "{e}" } }
 }
 
-fn list_for(options: Options) -> Text {
+// Returns the list, or a running order if one is asked for.
+fn output_for(options: Options) -> Text {
   folder = options.folder.path()
   site = load(folder, "lodge.json", tonight.parse_lodge)
   objects = load(folder, "catalog.csv", tonight.parse_catalog)
@@ -131,7 +132,10 @@ fn main() -> u8 {
     return complain(2, "{option} needs --plan (see --help)")
   }
 
-  list = list_for(options) catch e { return complain(2, "{e}") }
-  io.with_stdout(print => print(list)) catch e { return complain(3, "the list is incomplete: {e}") }
+  output = output_for(options) catch e { return complain(2, "{e}") }
+  io.with_stdout(print => print(output)) catch e {
+    return complain(3, "the list is incomplete: {e}")
+  }
+
   0
 }

@@ -63,4 +63,5 @@ Running orders:
   break. If several minutes are equally high, it's the first.
 - A time with seconds is never round, and rounding is refused if the session starts even a fraction
   of a second past the minute.
-- A slot takes a round time if the later slots still fit after it, whether or not they're then round.
+- A slot takes a round time if the later slots still fit after it, whether or not they're then
+  round.

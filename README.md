@@ -1,11 +1,17 @@
 # Worth Showing Tonight
 
-Rates sky objects for a lodge's evening session as **showpiece**, **worthwhile** or **skip**. It
-follows each one minute by minute against the ridges, the twilight, the moon and the telescope, and
-gives the windows in which the whole group can see it, or the condition that holds it back. It
-can also choose what to show, and put it in a running order.
+This program is for a lodge's guide who wants to promise her guests only what they have a good
+chance of seeing through the telescope. She gives it her location, her catalog, the outline of the
+ridges, tables of the sun and the moon, her equipment and her own thresholds. It follows each object
+through the evening, minute by minute, and rates it **showpiece**, **worthwhile** or **skip**. It
+gives the *windows* in which the whole group can see the object, and the condition that holds it
+back. It can also choose what to show, and put that in a running order.
 
-It's a Stet library with a small command:
+It's a Stet library with a small command. Read [Limits](#limits) before you rely on its answers.
+
+## Rating an evening
+From the top of this folder, these two lines build the command and rate an evening at the example
+lodge:
 
     stet build src/tonight/main.stet -o tmp/tonight
     tmp/tonight example --date 2027-01-08 --from 18:30 --to 21:30 --guests 12
@@ -34,14 +40,15 @@ Stephan's Quintet  too faint for the telescope: magnitude 12.6, 54.6° up at 18:
 Omega Centauri     below the horizon: -52.9° at best
 ```
 
-If a later condition spoils any sampled minute of the stretch that's left, the reason ends with the
-first that does, as in `18:30-18:38; also not clear of the ridge`. With no "also", the stretch meets
-every condition, and is only too short.
+Each object that isn't a skip has its windows and the eyepiece to use. Each that isn't a showpiece
+has a reason, which names what keeps it from the next rating up. If the reason leaves a stretch of
+time, and another condition spoils any sampled minute of that, the reason ends with the first that
+does, as in `18:30-18:38; also not clear of the ridge`. With no "also", the stretch meets every
+condition, and is only too short.
 
-Try `--date 2027-01-22` for a full moon. Times are the lodge's own, and `--to` may be after midnight.
-If a session lasts 24 hours or more, as it can when the clocks go back, the heading gives the end's
-day too. The command exits with 2 for input that it can't use, and with 3 if it couldn't print the
-list.
+Try `--date 2027-01-22` for a full moon. Times are the lodge's own, and `--to` may be after
+midnight. The command exits with 2 for input that it can't use, and with 3 if it couldn't print its
+answer.
 
 ## A running order
 `--plan N` prints a running order of at most N objects, from 1 to 12, in place of the ratings:
@@ -74,8 +81,8 @@ Pleiades  no eyepiece suits it: too large for the field
 | `--round M` | Start slots at round times, where they fit. M is 5, 10 or 15, and the session has to start on a whole minute. |
 
 A name has to match a row of the catalog exactly, and can only be given once. If any two rows have
-exactly the same name, a running order is refused, though the catalog still gives a list. The command
-exits with 0 even if nothing fits. A repeated `--plan` or `--round` takes its last value.
+exactly the same name, a running order is refused, though the catalog still gives a list. The
+command exits with 0 even if nothing fits. A repeated `--plan` or `--round` takes its last value.
 
 Each object gets one slot, which starts at a sampled minute and lies within one of its windows.
 Objects *fit* if, in some order, each can have a slot with no overlap.
@@ -91,16 +98,17 @@ Objects *fit* if, in some order, each can have a slot with no overlap.
    come before rising ones. Ties go by the catalog's order.
 
 ### Round times
-With `--round M`, a time is *round* if the lodge's clocks show a multiple of M minutes past the hour.
-The running order is made as above. Then each slot in turn moves to the first round time that's no
-earlier than its old start, or than the new end of the slot before it. The objects, their order,
-each slot's length and the break's times stay the same.
+With `--round M`, a time is *round* if the lodge's clocks show a multiple of M minutes past the
+hour. The running order is made as above. Then each slot in turn moves to the first round time
+that's no earlier than its old start, or than the new end of the slot before it. The objects, their
+order, each slot's length and the break's times stay the same.
 
 **A slot is never moved outside its windows, into the break or past the session's end,** or so far
-that a later one would be. It takes a later round time instead, which may be after the break or in
-its next window. If none works, it takes the first minute that does, so a full evening can have some
-starts that aren't round. On the example evening, `--plan 12 --round 10` gives 18:30, 19:00, 19:30,
-19:53, 20:20, 20:43 and 21:06. A smaller M or N may leave room to round them all.
+that a later one would be. It takes the first later round time that works instead, however late that
+is, even after the break or in its next window. If none works, it takes the first minute that does,
+so a full evening can have some starts that aren't round. On the example evening,
+`--plan 12 --round 10` gives 18:30, 19:00, 19:30, 19:53, 20:20, 20:43 and 21:06. A smaller M or N
+may leave room to round them all.
 
 ## A lodge's folder
 Copy example/ and edit it. Its sun and moon tables are approximate, and cover January 2027. Angles
@@ -118,21 +126,6 @@ ignored.
 Positions are geocentric J2000 right ascension and declination, never altitude and azimuth. Write
 `ra` as `05:35:17`, `5.588h` or `83.82d`, `dec` as `-05:23:28` or `-5.391`, and `time` as
 `2027-01-08T00:00:00Z` or with another offset.
-
-A `percent_lit` in fractions from 0 to 1 would make a full moon new. So a session is refused if, at
-any sampled minute, the moon is at most 1 percent lit and more than 30 degrees from the sun, whether
-it's up or not. Any other value is trusted, so you can ask what a brighter or dimmer moon would do.
-
-Some mistakes would have objects recommended in daylight or behind a ridge, so these are refused
-too. **Smaller mistakes still pass.**
-- A session in which, at any sampled minute, the table's sun is over 1 degree from the real sun's
-  J2000 place.
-- A session at whose start the lodge's clocks are over 4 hours from mean solar time at its
-  `longitude`, whole days aside. West is negative. The `time_zone` `UTC` is exempt.
-- An outline in which two neighboring points, counting across north, are over 90 degrees apart and
-  differ in altitude. A single point is a level skyline.
-- Any CSV file with a cell that spans lines, even a heading or a cell that's otherwise ignored. Two
-  ditto marks (`"`) make such a cell of the rows between them.
 
 | In lodge.json | Meaning |
 |-|-|
@@ -154,14 +147,55 @@ too. **Smaller mistakes still pass.**
 | `max_percent_of_field` | How much of the eyepiece's width it may fill. |
 | `min_apparent_size_arcmin`, `min_apparent_split_arcmin` | The least for its size, or a double's separation, times the magnification. |
 
+### Mistakes that are refused
+The range of each value is checked as it's read. Some other mistakes would have objects recommended
+in daylight, in moonlight or behind a ridge, so these are refused too:
+- A session is refused if, at any sampled minute, the table's sun is over 1 degree from the real
+  sun's J2000 place.
+- It's refused if, at its start, the lodge's clocks are over 4 hours from mean solar time at its
+  `longitude`, whole days aside. West is negative. The `time_zone` `UTC` is exempt.
+- It's refused if, at any sampled minute, the moon is at most 1 percent lit and more than 30 degrees
+  from the sun, whether it's up or not. That catches a `percent_lit` in fractions from 0 to 1, which
+  would make a full moon new.
+- It's refused if the sun table or the moon table doesn't cover all of it.
+- An outline is refused if two neighboring points, counting across north, are over 90 degrees apart
+  and differ in altitude. A single point is a level skyline.
+- Any CSV file is refused if a cell spans lines, even a heading or a cell that's otherwise ignored.
+  Two ditto marks (`"`) make such a cell of the rows between them.
+
 ## Limits
-- **Dim open clusters and very unequal doubles rate too well.** A cluster goes by its whole
-  magnitude, as if it were one star, and the glare of a double's brighter star is ignored. So check
-  objects such as NGC 188 and Sirius B by eye before you promise them.
-- Contrast goes by an object's mean brightness, so the Orion Nebula is a skip at full moon, though
-  its core still shows. List a bright core as an object of its own.
+**Other mistakes in the files still pass,** with no warning.
+- With a wrong latitude, or a wrong longitude that passes the check, objects can be recommended in
+  daylight. A longitude that has lost its minus sign passes under `UTC`, or near Greenwich.
+- If rows are missing from the outline, and the gap is level or at most 90 degrees wide, objects can
+  be recommended behind a ridge.
+- A double's separation is in arcminutes, though lists of doubles usually give arcseconds. Divide
+  those by 60, or a pair that's too close to split can be a showpiece.
+- The catalog's positions and magnitudes are trusted, and an object that's listed under two names
+  counts as two.
+- The moon table is trusted too, apart from the check above. That lets you ask what a brighter or a
+  dimmer moon would do.
+
+**Brightness is a model** of a clear sky and an average eye, and knows nothing of clouds or dust. So
+tune the thresholds against what guests really see.
+- Dim open clusters and very unequal doubles rate too well. A cluster goes by its whole magnitude,
+  as if it were one star, and the glare of a double's brighter star is ignored. So check objects
+  such as NGC 188 and Sirius B by eye before you promise them.
+- Twilight is taken to be as bright in the east as over the sunset, so an object in the west can be
+  promised too early.
+- Glare close to the moon is hardly counted, so a `min_moon_distance` under 10 suits only bright
+  objects.
+- Contrast goes by an object's mean brightness, so the Orion Nebula can be a skip well before full
+  moon, though its core still shows. At the example lodge, it's one from 18:30 to 21:30 on
+  2027-01-16, with the moon under two thirds lit. List a bright core as an object of its own.
 - The moon itself isn't rated. Its light goes by its place and how fully it's lit, and not by its
   changing distance or by eclipses.
+
+**The answers leave some things out.**
+- In a session of 24 hours or more, which the command allows when the clocks go back, only the
+  heading gives days. Windows and slots give just the time.
+- In a running order, an object fits only within the windows of its rating there. So a showpiece
+  that isn't a must-see can be left out while there's room at a time when it's only worthwhile.
 
 ## The library
 Add it to a project with `stet add DIR lodge/tonight`, where DIR is this folder. tonight.stet lists
@@ -195,95 +229,116 @@ without the words, read an `Unmet` limit's `condition`, `longest_run` and `also`
 in src/conditions.stet, and NOTES.md has the finer rules.
 
 A `PlanRequest` also takes `omit`, a `break_time`, which `tonight.break_in` makes from the lodge's
-times, and `round_to`, which is the M of `--round` and goes by the lodge's `time_zone`. A plan has its
-`slots`, its `break_time` and the must-sees that were `left_out`, and `tonight.write_plan` writes it
-as the command does. Each slot and each must-see that was left out has the `assessment` that the plan
-went by. A lowered one is worthwhile, and has no limit.
+times, and `round_to`, which is the M of `--round` and goes by the lodge's `time_zone`. A plan has
+its `slots`, its `break_time` and the must-sees that were `left_out`, and `tonight.write_plan`
+writes it as the command does. Each slot and each must-see that was left out has the `assessment`
+that the plan went by. A lowered one is worthwhile, and has no limit.
 
-## What's proved, and what isn't
+## What's proved, and what's only tested
+`stet prove` checks the proofs, and `stet test --scripts` runs the tests. The proofs cover every
+assessment that `tonight.assess` returns, and every plan that `tonight.make_plan` returns, rounded
+or not. They trust the guide's files, apart from the mistakes that are refused.
+
 The session is sampled once a minute, and the proofs speak only of those minutes. They take as given
-what was calculated for each: where the object, the sun and the moon are, how much azimuth the object
-spans, whether the moon is up and how far from the object, how bright the sky is, and how bright a
-sky the object can stand. Those calculations are only tested.
+what was calculated for each: where the object, the sun and the moon are, how much azimuth the
+object spans, whether the moon is up and how far from the object, how bright the sky is, and how
+bright a sky the object can stand.
 
-**The proofs also trust the guide's files,** apart from the mistakes that are refused. With a wrong
-latitude, or a longitude that passes the check, objects can still be recommended in daylight. With
-rows missing from a shorter or level gap in the outline, they can be recommended behind a ridge.
+Those calculations are only tested. Positions are compared with Meeus's worked examples, and the
+model of light with published figures. Tests also check that the sun and the moon are in the right
+place between two rows of their tables, and lit by the right amount.
 
-It's proved that the command rates nothing until `tonight.check_sun` has passed the same lodge, sun
-table and session, and that the table's sun is then within a degree of the calculated one at every
-sampled minute. Another program has to make that call itself.
+### Nothing is recommended behind a ridge
+These are proved:
+- Throughout a window, the object's center is above the horizon, and its lower edge clears the
+  outline by `ridge_clearance`, across its whole width.
+- None of the guide's points is dropped from the outline, or moved, and no slope between two of them
+  is wider than 90 degrees.
 
-These are proved of every assessment that `tonight.assess` returns:
-- Throughout a window, the object's lower edge clears the outline by `ridge_clearance`, across its
-  whole width. Its center is above the horizon, and at least a degree from the center of a moon
-  that's up.
+It's only tested that the outline's height follows a straight line from each point to the next, and
+that an object stays clear of the ridge between samples. For that, generated evenings follow its
+center every ten seconds, and the rim of a large one every thirty, by a separate calculation.
+
+### Nothing is recommended in daylight
+These are proved:
 - Throughout a window, the sun's center is at least a degree below a level horizon, and at least a
   degree below every part of the outline.
-- None of the guide's points is dropped from the outline, or moved. No slope between two of them is
-  wider than 90 degrees. That no other gap is refused is only tested.
+- The command rates nothing until `tonight.check_sun` has passed the same lodge, sun table and
+  session. The table's sun is then within a degree of the calculated one at every sampled minute.
+  Another program has to make that call itself.
+
+It's only tested that the calculated sun is the real one, and that the clocks are refused just when
+they're over 4 hours from solar time.
+
+### A window is good enough for the whole group
+These are proved:
 - Throughout a window, the object meets each of the guide's thresholds for its rating, through the
-  eyepiece that's named. src/rules.stet says what each threshold means.
+  eyepiece that's named. src/rules.stet says what each threshold means. The object's center is also
+  at least a degree from the center of a moon that's up.
 - That eyepiece is one of the lodge's. Of those that frame the object, it wastes the least light,
   and then has the lowest power.
 - Every window has time for the setup and for every guest's turn, and ends within the session.
-- A minute is ruled out only by a threshold or a rule above, or because the object doesn't clear the
-  ridge that was found near it. That this ridge isn't taken to be too high is only tested.
+- A brighter moon never improves a rating. This compares any two moon tables that are accepted, and
+  that differ only in that some rows of one are more fully lit.
+
+### Nothing good is missed
+These are proved:
 - An object gets the best rating for which it has a window, and only a skip has none. Every stretch
   that earns that rating and is long enough is reported, at its full length, in order and once.
+- A minute is ruled out only by a threshold or a rule above, or because the object doesn't clear the
+  ridge that was found near it.
+
+It's only tested that this ridge is no higher than it has to be, and that no other eyepiece would
+earn a better rating. src/plain_model.tests compares 1,500 generated lodges with a plain version of
+the rules, apart from the few where a minute is too close to call.
+
+### A reason is true
+These are proved:
 - Everything but a showpiece has a *limit*, which keeps it from the next rating up. Either the
   session is too short, or it's the first condition that leaves too little time when they're applied
   one after another, in NOTES.md's order. The moon is only the limit if all the other conditions
   leave enough time.
-- The stretch that a limit leaves is the longest that's left. The limit's example minute is the one
-  with the object highest, of those where that condition is the first to fail.
-- A stretch with no "also" meets every condition of the rating that was missed. Otherwise, "also"
-  names the first condition that fails somewhere in it.
-- A brighter moon never improves a rating. This compares any two moon tables that are accepted, and
-  that differ only in that some rows of one are more fully lit.
+- The stretch that a limit leaves is the longest that's left. If it has no "also", it meets every
+  condition of the rating that was missed. Otherwise, "also" names the first condition that fails
+  somewhere in it.
+- The limit's example minute is the one with the object highest, of those where that condition is
+  the first to fail.
 
-These are proved of every plan that `tonight.make_plan` returns, rounded or not:
+The reason why no eyepiece suits an object is only tested.
+
+### A running order can be followed
+These are proved:
 - Every slot lies within a window of its object, has time for the setup and every guest's turn, and
   overlaps neither another slot nor the break.
 - The slot's rating, eyepiece and windows are those that `assess` gives, unless it's a must-see that
   was lowered from showpiece to worthwhile. Then the rules above about the ridges, the sun, the
   thresholds and the eyepiece hold of its worthwhile windows, and no stretch is missing from them.
-- There are at most N slots. No name comes twice, and no skip or omitted object comes at all. An
-  object that's listed under two names counts as two.
-- Unless there are N, no other object that isn't omitted would fit with them, however they were
-  rearranged.
-- A must-see has no slot only if, even as worthwhile, it can't fit with the earlier must-sees as they
-  were kept. The plan's `left_out` lists every must-see that has no slot, and nothing else.
-- Rounding never changes which objects are shown, or their order, and makes no slot earlier.
-- If the slots could all be delayed to round times and keep these rules, they are, each to the first
-  that it could have. Finding which minutes are round is only tested.
+- There are at most N slots. No name comes twice, and no skip or omitted object comes at all.
+- Rounding never changes which objects are shown, or their order, and makes no slot earlier. If the
+  slots could all be delayed to round times and keep these rules, they are, each to the first that
+  it could have.
 
-In these rules, an object fits only within the windows of its rating in the plan. So a showpiece that
-isn't a must-see can be left out while there's room at a time when it's only worthwhile.
+It's only tested that slots are as early as they can be, in the right order, that the right minutes
+count as round, and where slots go when they can't all be at round times.
 
+### A running order leaves nothing out needlessly
+These are proved:
+- Unless there are N slots, no other object that isn't omitted would fit with them, however they
+  were rearranged.
+- A must-see has no slot only if, even as worthwhile, it can't fit with the earlier must-sees as
+  they were kept. The plan's `left_out` lists every must-see that has no slot, and nothing else.
+
+Which objects a plan prefers is only tested. So is the rule that a must-see is lowered only if it
+has no room as a showpiece, and then keeps all the time that it had. src/plain_plan.tests compares
+2,500 generated evenings, of up to 7 slots, with a search of every order, and then rounds them and
+compares them with a plain version of that rule.
+
+### Input is read correctly, and the answer is printed correctly
 These are only tested:
-- Positions, against Meeus's worked examples, and the model of light, against published figures.
-- That the calculated sun is the real one, that a sun within a degree of it is accepted, and that the
-  clocks are refused just when they're over 4 hours from solar time.
-- That the sun and the moon are in the right place between two rows, and lit by the right amount.
-- That a session is refused if the tables don't cover it or the moon is too dim for its place, and
-  is otherwise accepted.
-- That the outline's height follows a straight line from each of the guide's points to the next.
-- That an object stays clear of the ridge between samples. Generated evenings follow its center
-  every ten seconds, and the rim of a large one every thirty, by a separate calculation.
-- That a minute's ridge is no higher than it has to be, and that no other eyepiece would earn a
-  better rating. src/plain_model.tests compares 1,500 generated lodges with a plain version of these
-  pages, apart from the few where a minute is too close to call.
-- Why no eyepiece suits an object, and that `assess` returns at all, without a panic.
-- Which objects a plan prefers, that a must-see is lowered only if it has no room as a showpiece, and
-  that slots are as early as they can be, in the right order. src/plain_plan.tests compares 2,500
-  generated evenings, of up to 7 slots, with a search of every order.
-- That a must-see that's lowered keeps all the time that it had as a showpiece.
-- Where slots go when they can't all be at round times. The same 2,500 evenings are rounded, and
-  compared with a plain version of the rule.
-- That `make_plan` refuses just the requests that it should, and otherwise returns, without a panic.
-- Reading the files and the options, local times, and the printed list and running order, including
-  the reason that's given for a must-see that's left out.
-
-The range of each input is checked as it's read. Brightness is a model of a clear sky and an average
-eye, so tune the thresholds against what guests really see. It knows nothing of clouds or dust.
+- The files, the options and local times are read as this page says.
+- A session is refused if the tables don't cover it or the moon is too dim for its place, and a plan
+  is refused for just the requests that it should be.
+- Good input is accepted, including a sun within a degree of the real one and an outline with no
+  wide slope. `assess` and `make_plan` then return, without a panic.
+- The printed list and running order say what was found, including the reason that's given for a
+  must-see that's left out.

@@ -5,7 +5,7 @@ import ./catalog { SkyObject }
 import ./choosing
 import ./night { Night }
 import ./plan_rules {
-  are_listed_or_lowered, are_one_at_a_time, assessments_in, goes_by, has_slot, is_slot,
+  are_listed_or_lowered, are_one_at_a_time, assessment_in, goes_by, has_slot, is_slot,
   keeps_the_rules,
 }
 import ./rating { Assessment }
@@ -33,6 +33,11 @@ pub data Plan {
   left_out: List<LeftOut>,  // In the order given.
 }
 
+// Returns each object's assessment as the plan gives it, or else as the list does.
+pub spec fn Plan.assessments(self, listed: [Assessment]) -> [Assessment] {
+  range_list(0, listed.size).map(row => assessment_in(self, row, listed[row]))
+}
+
 pub fn make(night: Night, objects: [SkyObject], wanted: PlanRequest) -> Plan {
   spec listed = objects.map(object => rating.assess(night, object))
 
@@ -40,7 +45,7 @@ pub fn make(night: Night, objects: [SkyObject], wanted: PlanRequest) -> Plan {
   // worthwhile. No must-see is left out as a showpiece.
   claim if succeeds and wanted.rows_in(objects) returns asked {
     shown = result.slots.map(slot => slot.row)
-    used = assessments_in(result, listed)
+    used = result.assessments(listed)
     goes_by(result, used)
       and are_listed_or_lowered(used, listed, night, objects, asked.must_see, shown)
   }
@@ -79,7 +84,7 @@ pub fn make(night: Night, objects: [SkyObject], wanted: PlanRequest) -> Plan {
   // Unless the plan is full, no arrangement of its objects has room for one that isn't omitted.
   claim if succeeds and result.slots.size < wanted.max_objects {
     every starts: Arrangement {
-      if keeps_the_rules(starts, night, assessments_in(result, listed), wanted.break_time)
+      if keeps_the_rules(starts, night, result.assessments(listed), wanted.break_time)
           and every slot in result.slots { places(starts, slot.row) } {
         every row, object in objects {
           if places(starts, row) { has_slot(result.slots, row) or wanted.omit.has(object.name) }
@@ -91,7 +96,7 @@ pub fn make(night: Night, objects: [SkyObject], wanted: PlanRequest) -> Plan {
   // A must-see has a slot if any arrangement has it and the earlier must-sees that have one.
   claim if succeeds and wanted.rows_in(objects) returns asked {
     every starts: Arrangement {
-      if keeps_the_rules(starts, night, assessments_in(result, listed), wanted.break_time) {
+      if keeps_the_rules(starts, night, result.assessments(listed), wanted.break_time) {
         every given, row in asked.must_see {
           if places(starts, row) and not has_slot(result.slots, row) {
             any earlier in asked.must_see[..given] {

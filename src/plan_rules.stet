@@ -43,12 +43,8 @@ pub spec fn goes_by(made: Plan, used: [Assessment]) -> Bool {
     }
 }
 
-// Returns each object's assessment as the plan gives it, or else as the list does.
-pub spec fn assessments_in(made: Plan, listed: [Assessment]) -> [Assessment] {
-  range_list(0, listed.size).map(row => assessment_in(made, row, listed[row]))
-}
-
-spec fn assessment_in(made: Plan, row: Int, listed: Assessment) -> Assessment {
+// Returns the row's assessment as the plan gives it, or else as the list does.
+pub spec fn assessment_in(made: Plan, row: Int, listed: Assessment) -> Assessment {
   if made.slots.find_where(slot => slot.row == row) is some(i) { return made.slots[i].assessment }
   if made.left_out.find_where(missed => missed.row == row) is some(i) {
     return made.left_out[i].assessment

@@ -144,7 +144,7 @@ fn try_for(
 }
 
 // What every assessment promises of its eyepiece and windows, whether it's listed or lowered.
-pub spec fn Assessment.keeps_its_promises(
+internal spec fn Assessment.keeps_its_promises(
   self,
   night: Night,
   object: SkyObject,

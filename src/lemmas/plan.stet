@@ -23,5 +23,5 @@ proof fn plan_gives_back(made: Plan, listed: [Assessment], used: [Assessment]) {
       or any missed in made.left_out { missed.row == row }
   }
 
-  claim identical(assessments_in(made, listed), used)
+  claim identical(made.assessments(listed), used)
 }
